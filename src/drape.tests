@@ -1,0 +1,43 @@
+import ./head { roots }
+
+fn is_near(a: Point, b: Point) -> Bool { (a - b).length() < 1e-6 }
+
+test "hair from the top of the head follows the skull, and then drops" {
+  // This root is 30° from the top, so a sixth of a circle lies on the skull.
+  path = Path.hanging(vec3(-45.0, 0.0, 45.0 * (3.0).sqrt()))
+  expect path.contact.is_near(94.2478, 1e-3)
+  expect is_near(path.at(path.contact), vec3(-90.0, 0.0, 0.0))
+  expect is_near(path.at(path.contact + 70.0), vec3(-90.0, 0.0, -70.0))
+}
+
+test "hair under the curve of the skull drops straight from its root" {
+  root = Section.nape.guide()
+  expect is_near(Path.hanging(root).at(50.0), root - vec3(0.0, 0.0, 50.0))
+}
+
+test "a section is lifted away from its own side of the head" {
+  expect is_near(pull(:nape, 0), down)
+  expect is_near(pull(:nape, 90), vec3(-1.0, 0.0, 0.0))
+  expect is_near(pull(:fringe, 90), vec3(1.0, 0.0, 0.0))
+  expect is_near(pull(:left_side, 90), vec3(0.0, 1.0, 0.0))
+  expect is_near(pull(:right_top, 90), vec3(0.0, -1.0, 0.0))
+  expect is_near(pull(:crown, 180), vec3(0.0, 0.0, 1.0))
+}
+
+// This lays a tape measure along each strand, at every angle that the keys can reach.
+test "a strand keeps its length at any lift, and stays outside the skull" {
+  lift = 15 * each(0..=12)
+  for root in roots {
+    path = Path.new(root.at, pull(root.section, lift))
+    var last = root.at, measured = 0.0
+    for distance in 2..=320 by 2 {
+      point = path.at(F64(distance))
+      measured += (point - last).length()
+      expect (measured - F64(distance)).abs() < 0.01
+      expect point.length() > skull_radius - 1e-6
+      last = point
+    }
+
+    expect is_near(path.at(321.0) - last, pull(root.section, lift))
+  }
+}

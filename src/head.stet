@@ -1,0 +1,71 @@
+// The skull, the roots of its hair, and the sections that they're parted into.
+//
+// Distances are in millimeters from the middle of the skull, which is a sphere. x points out
+// through the face, y through the left ear, and z up.
+import vectors { Vec3, vec3 }
+
+pub type Point = Vec3<F64>
+
+pub const skull_radius = 90.0
+
+// A place on the scalp has two angles, in degrees. Its `bearing` goes around the head, from 0 at
+// the face to 90 at the left ear and -90 at the right. Its `descent` goes down from 0 at the top.
+//
+// A section is lifted toward its bearing. The strand at its bearing and descent is its guide, which
+// is the one that a cut is measured along.
+pub table Section | title: Str   | bearing: Int | descent: Int {
+  nape            | "Nape"       | 180          | 118
+  back            | "Back"       | 180          | 82
+  crown           | "Crown"      | 180          | 34
+  left_side       | "Left side"  | 90           | 70
+  left_top        | "Left top"   | 90           | 34
+  right_side      | "Right side" | -90          | 70
+  right_top       | "Right top"  | -90          | 34
+  fringe          | "Fringe"     | 0            | 34
+}
+
+pub data Root { section: Section, at: Point }
+
+// There's one root for each strand, and a strand is known by its position in this list.
+pub const roots: List<Root> = plant_roots()
+
+pub fn Section.guide(self) -> Point { on_scalp(@bearing, @descent) }
+
+// The level direction that points away from the head at this section.
+pub fn Section.outward(self) -> Point { on_scalp(@bearing, 90) / skull_radius }
+
+fn plant_roots() -> List<Root> {
+  var planted = List<Root>()
+  for bearing in -165..=180 by 15 {
+    for descent in 10..=hairline(bearing.abs()) by 12 {
+      planted.push(Root { section: section_at(bearing, descent), at: on_scalp(bearing, descent) })
+    }
+  }
+
+  planted
+}
+
+// The descent of the lowest root, on either side of the head.
+table hairline(bearing: Int) -> Int {
+  0..=45   => 58
+  46..=60  => 70
+  61..=105 => 94
+  else     => 130
+}
+
+table section_at(bearing: Int, descent: Int) -> Section {
+  -30..=30   | _       => :fringe
+  31..=105   | 0..=50  => :left_top
+  31..=105   | _       => :left_side
+  -105..=-31 | 0..=50  => :right_top
+  -105..=-31 | _       => :right_side
+  _          | 0..=50  => :crown
+  _          | 51..=99 => :back
+  _          | _       => :nape
+}
+
+fn on_scalp(bearing: Int, descent: Int) -> Point {
+  around = F64(bearing).to_radians()
+  down = F64(descent).to_radians()
+  vec3(down.sin() * around.cos(), down.sin() * around.sin(), down.cos()) * skull_radius
+}
