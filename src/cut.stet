@@ -1,0 +1,80 @@
+// A cut: how a section is held, and where the line of the scissors crosses each of its strands.
+import vectors { Vec2, vec2 }
+import ./drape { Lift, Path }
+import ./head { Point, Root, Section }
+
+// Lengths are in millimeters. No strand starts out longer than this.
+pub const max_length = 320
+
+pub type Length = Int where 0 <= it <= max_length
+
+// Degrees counterclockwise from square to the hair, as it's drawn. At 90 the line would run along
+// the hair.
+pub type Tilt = Int where -max_tilt <= it <= max_tilt
+
+pub const max_tilt = 75
+
+pub type View = side | back
+
+// A place in a drawing, in millimeters to the right of the skull's middle and above it.
+pub type Spot = Vec2<F64>
+
+// Where the head is seen from.
+pub type Camera = left | back | right
+
+pub data Cut {
+  section: Section,
+  view: View = :side,
+  lift: Lift = 0,
+  // How far along the section's guide strand the line crosses it.
+  length: Length,
+  tilt: Tilt = 0,
+}
+
+// The line of the scissors in a drawing. It has no ends, and cuts at every depth.
+pub data Line { through: Spot, direction: Spot }
+
+pub fn Camera.project(self, point: Point) -> Spot {
+  match self {
+    :left => vec2(-point.x, point.z)
+    :back => vec2(-point.y, point.z)
+    :right => vec2(point.x, point.z)
+  }
+}
+
+// The side view shows whichever side is being held.
+pub fn Cut.camera(self) -> Camera {
+  if @view is :back { :back } else if @section.bearing < 0 { :right } else { :left }
+}
+
+pub fn Cut.path(self, root: Point) -> Path { Path.new(root, drape.pull(@section, @lift)) }
+
+// There's no line if the hair points straight at the viewer, since each strand is then a dot.
+pub fn Cut.line(self) -> Line? {
+  seen_pull = @camera().project(drape.pull(@section, @lift))
+  if seen_pull.length() < 1e-6 { return none }
+
+  angle = F64(90 + @tilt).to_radians()
+  Line {
+    through: @camera().project(@path(@section.guide()).at(F64(@length))),
+    direction: (seen_pull / seen_pull.length()).rotate(vec2(angle.cos(), angle.sin())),
+  }
+}
+
+fn Line.is_on_left(self, spot: Spot) -> Bool { @direction.cross(spot - @through) > 0.0 }
+
+// How far from its root a held strand would first cross the line, to the nearest millimeter, if it
+// were long enough.
+pub fn Cut.crossing(self, root: Root) -> Length? {
+  line = try @line()
+  camera = @camera()
+  path = @path(root.at)
+  starts_on_left = line.is_on_left(camera.project(root.at))
+  for length in 0..=max_length {
+    if line.is_on_left(camera.project(path.at(F64(length) + 0.5))) != starts_on_left {
+      return length
+    }
+  }
+
+  none
+}

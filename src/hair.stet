@@ -1,0 +1,51 @@
+// The length of every strand. Lifting and dropping hair never come here, so only a cut changes one.
+import ./cut { Cut, Length, max_length }
+import ./drape { Path }
+import ./head { Root, roots }
+
+// A new head's hair hangs level, this far below the middle of the skull.
+const uncut_hem = 180.0
+const uncut_fringe_hem = 50.0
+
+const uncut_lengths: List<Length> = roots.map(root => uncut_length(root))
+
+// `lengths` is in the order of `roots`.
+pub type Hair { pub readonly lengths: List<Length> }
+  claim @lengths.size == roots.size
+
+pub Hair is Equal
+
+pub fn Hair.uncut() -> Hair { Hair { lengths: uncut_lengths } }
+
+pub fn Hair.after(self, cut: Cut) -> Hair {
+  // A cut can only shorten hair.
+  claim every strand in 0..roots.size { result.lengths[strand] <= @lengths[strand] }
+
+  // It affects only the held section.
+  claim every strand, root in roots {
+    if root.section != cut.section { result.lengths[strand] == @lengths[strand] }
+  }
+
+  // A held strand that reaches the line ends there, and one that doesn't is left alone.
+  claim every strand, root in roots {
+    if root.section == cut.section {
+      result.lengths[strand] == min(@lengths[strand], cut.crossing(root) else max_length)
+    }
+  }
+
+  var lengths = @lengths
+  for strand, root in roots {
+    if root.section == cut.section and cut.crossing(root) is some(crossing) {
+      lengths[strand] = min(lengths[strand], crossing)
+    }
+  }
+
+  Hair { lengths }
+}
+
+fn uncut_length(root: Root) -> Length {
+  hem = if root.section is :fringe { uncut_fringe_hem } else { uncut_hem }
+  path = Path.hanging(root.at)
+  length = path.contact + path.at(path.contact).z + hem
+  length.round().to_int(0, max_length) else panic("uncut hair is within the longest length")
+}
