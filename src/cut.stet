@@ -42,6 +42,17 @@ pub fn Camera.project(self, point: Point) -> Spot {
   }
 }
 
+// Whether a point is on the near half of the head.
+pub fn Camera.sees(self, point: Point) -> Bool {
+  depth = match self {
+    :left => point.y
+    :back => -point.x
+    :right => -point.y
+  }
+
+  depth > -1e-6
+}
+
 // The side view shows whichever side is being held.
 pub fn Cut.camera(self) -> Camera {
   if @view is :back { :back } else if @section.bearing < 0 { :right } else { :left }

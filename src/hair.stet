@@ -4,7 +4,7 @@ import ./drape { Path }
 import ./head { Root, roots }
 
 // A new head's hair hangs level, this far below the middle of the skull.
-const uncut_hem = 180.0
+pub const uncut_hem = 180.0
 const uncut_fringe_hem = 50.0
 
 const uncut_lengths: List<Length> = roots.map(root => uncut_length(root))

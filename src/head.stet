@@ -17,17 +17,20 @@ pub table Section | title: Str   | bearing: Int | descent: Int {
   nape            | "Nape"       | 180          | 118
   back            | "Back"       | 180          | 82
   crown           | "Crown"      | 180          | 34
+  fringe          | "Fringe"     | 0            | 34
   left_side       | "Left side"  | 90           | 70
   left_top        | "Left top"   | 90           | 34
   right_side      | "Right side" | -90          | 70
   right_top       | "Right top"  | -90          | 34
-  fringe          | "Fringe"     | 0            | 34
 }
 
 pub data Root { section: Section, at: Point }
 
 // There's one root for each strand, and a strand is known by its position in this list.
 pub const roots: List<Root> = plant_roots()
+
+// What the section is called in a diagram, counting from 1.
+pub fn Section.digit(self) -> Char { Char(u8(Int('1') + Int(self))) }
 
 pub fn Section.guide(self) -> Point { on_scalp(@bearing, @descent) }
 

@@ -7,9 +7,11 @@ import ./cut { Spot }
 // A cell has only one color, so a later ink in this table covers an earlier one.
 pub table Ink | style: Style {
   head        | Style {}
-  hair        | Style { color: :numbered(137) }
-  offcut      | Style { color: :numbered(244) }
+  offcut      | Style { color: :numbered(242) }
+  hair        | Style { color: :numbered(130) }
+  hair_end    | Style { color: :numbered(214) }
   held        | Style { color: :cyan }
+  held_end    | Style { color: :numbered(45), bold: true }
   scissors    | Style { color: :magenta, bold: true }
 }
 

@@ -1,0 +1,73 @@
+// Where one ink is in a picture, in cells.
+data Extent { left: Int, right: Int, top: Int, bottom: Int }
+
+fn extent(frame: Frame, ink: Ink) -> Extent? {
+  var found: Extent? = none
+  for row, runs in frame.runs() {
+    var column = 0
+    for run in runs {
+      for char in run.text.chars {
+        if run.style == ink.style and char != ' ' {
+          so_far = found else Extent { left: column, right: column, top: row, bottom: row }
+          found = Extent {
+            ..so_far,
+            left: min(so_far.left, column),
+            right: max(so_far.right, column),
+            bottom: row,
+          }
+        }
+
+        column += 1
+      }
+    }
+  }
+
+  found
+}
+
+fn drawn(frame: Frame, ink: Ink) -> Extent {
+  extent(frame, ink) else panic("{ink.name} isn't drawn")
+}
+
+test "held hair runs from the head to the line, and what comes off is beyond it" {
+  frame = held(Hair.uncut(), Cut { section: :back, lift: 90, length: 80 }, 60, 20)
+  line = drawn(frame, :scissors)
+  expect line.left == line.right
+  expect drawn(frame, :held).right == line.left - 1 and drawn(frame, :offcut).left == line.left + 1
+}
+
+test "the other sections that can be seen are numbered" {
+  (section, view, digits) = each(
+    (Section.nape, cut.View.side, "23456"),
+    (Section.right_top, cut.View.side, "12347"),
+    (Section.nape, cut.View.back, "235678"),
+  )
+  text = held(Hair.uncut(), Cut { section, view, length: 50 }, 60, 20).text()
+  expect text.bytes.filter(byte => byte.is_digit()).sorted() == digits.bytes
+}
+
+test "hair that points at the viewer has no line" {
+  frame = held(Hair.uncut(), Cut { section: :back, view: :back, lift: 90, length: 80 }, 60, 20)
+  expect extent(frame, :scissors) is none
+}
+
+test "a pending cut hangs where it will once it's made" {
+  cut = Cut { section: :back, lift: 90, length: 40 }
+  before = fallen(Hair.uncut(), :left, 40, 20, pending: cut)
+  after = fallen(Hair.uncut().after(cut), :left, 40, 20)
+  expect extent(after, :held) is none and extent(after, :offcut) is none
+
+  // The fringe's ends are lower than the highest of these.
+  expect drawn(before, :held_end).top == drawn(after, :hair_end).top
+}
+
+test "the side view turns to the right side, and doesn't show the far one" {
+  hair = Hair.uncut().after(Cut { section: :right_top, length: 100 })
+  expect fallen(hair, :left, 40, 20).text() == fallen(Hair.uncut(), :left, 40, 20).text()
+  expect fallen(hair, :right, 40, 20).text() != fallen(Hair.uncut(), :right, 40, 20).text()
+}
+
+test "any cut can be drawn at any size" (cut: Cut, columns: u8, rows: u8) {
+  expect held(Hair.uncut(), cut, columns, rows).rows == rows
+  expect fallen(Hair.uncut(), cut.camera(), columns, rows, pending: cut).columns == columns
+}
