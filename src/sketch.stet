@@ -4,15 +4,17 @@ import vectors { vec2 }
 import extra/tui { Frame, Style }
 import ./cut { Spot }
 
-// A cell has only one color, so a later ink in this table covers an earlier one.
-pub table Ink | style: Style {
-  head        | Style {}
-  offcut      | Style { color: :numbered(242) }
-  hair        | Style { color: :numbered(130) }
-  hair_end    | Style { color: :numbered(214) }
-  held        | Style { color: :cyan }
-  held_end    | Style { color: :numbered(45), bold: true }
-  scissors    | Style { color: :magenta, bold: true }
+// A cell has only one color, which is that of its ink that's latest in this table. Inks on one
+// layer keep each other's dots, and a higher layer erases those below it, so that its lines stay
+// sharp.
+pub table Ink | layer: Int | style: Style {
+  head        | 0          | Style {}
+  offcut      | 1          | Style { color: :numbered(242) }
+  hair        | 2          | Style { color: :numbered(130) }
+  hair_end    | 2          | Style { color: :numbered(214) }
+  held        | 2          | Style { color: :cyan }
+  held_end    | 2          | Style { color: :numbered(33) }
+  scissors    | 3          | Style { color: :magenta, bold: true }
 }
 
 // The part of a drawing that has to be visible.
@@ -62,8 +64,10 @@ pub fn Sketch.plot(edit self, spot: Spot, ink: Ink) {
   bit = dot_bits[down % 4][across % 2]
   edit cell = @cells[down / 4 * @columns + across / 2]
   match cell {
-    :dots(below, bits) if below == ink => cell = :dots(ink, bits | bit)
-    :dots(below, _) if Int(below) < Int(ink) => cell = :dots(ink, bit)
+    :dots(other, bits) if other.layer == ink.layer => {
+      cell = :dots(if Int(other) > Int(ink) { other } else { ink }, bits | bit)
+    }
+    :dots(other, _) if other.layer < ink.layer => cell = :dots(ink, bit)
     :blank => cell = :dots(ink, bit)
     :dots(_, _) | :symbol(_, _) => {}
   }

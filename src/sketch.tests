@@ -14,7 +14,7 @@ test "a stroke reaches the corners of its bounds" {
   expect rows(sketch) == ["⡏⠉⠉⢹", "⣇⣀⣀⣸"]
 }
 
-test "a later ink covers an earlier one, whichever is drawn first" {
+test "a higher layer covers a lower one, whichever is drawn first" {
   var sketch = small_sketch()
   sketch.plot(vec2(0.0, 7.0), :hair)
   sketch.plot(vec2(1.0, 7.0), :scissors)
@@ -22,6 +22,14 @@ test "a later ink covers an earlier one, whichever is drawn first" {
   sketch.mark(vec2(2.0, 7.0), '1', :head)
   sketch.plot(vec2(2.0, 7.0), :scissors)
   expect rows(sketch)[0] == "⠈1"
+}
+
+test "inks on one layer share a cell, in the later one's color" {
+  var sketch = small_sketch()
+  sketch.plot(vec2(0.0, 7.0), :hair)
+  sketch.plot(vec2(1.0, 7.0), :hair_end)
+  sketch.plot(vec2(0.0, 6.0), :hair)
+  expect rows(sketch)[0] == "⠋" and sketch.frame().runs()[0][0].style == Ink.hair_end.style
 }
 
 test "what's outside the sketch is left out" {
