@@ -33,7 +33,7 @@ pub fn Hair.after(self, cut: Cut) -> Hair {
     }
   }
 
-  var lengths = @lengths
+  var lengths = copy @lengths
   for strand, root in roots {
     if root.section == cut.section and cut.crossing(root) is some(crossing) {
       lengths[strand] = min(lengths[strand], crossing)
