@@ -1,7 +1,9 @@
 // The state of the board, and what the trainee can do to it. This knows nothing about the screen.
 import ./cut { Cut, max_length, max_tilt }
 import ./hair { Hair }
+import ./hairstyle { Hairstyle }
 import ./head { Section }
+import ./target { Target, Verdict }
 
 // How far one press of a key moves the hair or the line.
 pub const lift_step = 15
@@ -9,6 +11,8 @@ pub const length_step = 5
 pub const tilt_step = 5
 
 pub type App {
+  pub readonly style: Hairstyle,
+  pub readonly target: Target,
   pub readonly hair: Hair,
   // The cut that the scissors would make now.
   pub readonly hold: Cut = Cut { section: :nape, length: 100 },
@@ -18,7 +22,17 @@ pub type App {
   // The head hides the fringe in the back view.
   claim not (@hold.section is :fringe and @hold.view is :back)
 
-pub fn App.new() -> App { App { hair: Hair.uncut() } }
+pub fn App.new(style: Hairstyle) -> App {
+  App { style, target: Target.new(style.steps()), hair: Hair.uncut() }
+}
+
+pub fn App.verdict(self, section: Section) -> Verdict { @target.judge(@hair, section) }
+
+// The hair stays as it is, to be judged against the new target.
+pub fn App.next_style(edit self) {
+  @style = @style.next()
+  @target = Target.new(@style.steps())
+}
 
 // The lift and the line stay as they are, since neighboring sections are often cut alike.
 pub fn App.choose(edit self, section: Section) {

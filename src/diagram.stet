@@ -7,6 +7,7 @@ import ./hair { Hair, uncut_hem }
 import ./head { Section, roots }
 import ./portrait
 import ./sketch { Bounds, Ink, Sketch }
+import ./target { Target }
 
 // How far the scissors' line is drawn past the outermost strands, in millimeters.
 const line_overhang = 25.0
@@ -33,8 +34,9 @@ fn Trace.draw(self, edit picture: Sketch, from: Length, to: Length, ink: Ink) {
   picture.stroke(spots, ink)
 }
 
-// The rest of the hair is left out, as it would be clipped out of the way.
-pub fn held(hair: Hair, cut: Cut, columns: Size, rows: Size) -> Frame {
+// The rest of the hair is left out, as it would be clipped out of the way. While the section is too
+// long, a dot on each strand shows where the target would have it end.
+pub fn held(hair: Hair, target: Target, cut: Cut, columns: Size, rows: Size) -> Frame {
   camera = cut.camera()
   traces = held_traces(cut)
   line = line_ends(cut)
@@ -51,9 +53,12 @@ pub fn held(hair: Hair, cut: Cut, columns: Size, rows: Size) -> Frame {
   }
 
   kept = hair.after(cut)
+  shows_goal = target.judge(hair, cut.section) is :too_long(_)
   for (strand, trace) in traces {
-    trace.draw(edit picture, 0, kept.lengths[strand], :held)
+    ink: Ink = if target.is_overcut(hair, strand) { :overcut } else { :held }
+    trace.draw(edit picture, 0, kept.lengths[strand], ink)
     trace.draw(edit picture, kept.lengths[strand], hair.lengths[strand], :offcut)
+    if shows_goal { picture.plot(trace.at(target.hair.lengths[strand]), :goal) }
   }
 
   picture.stroke(line, :scissors)
@@ -63,6 +68,7 @@ pub fn held(hair: Hair, cut: Cut, columns: Size, rows: Size) -> Frame {
 // If a cut is `pending`, this shows where its strands would end, and what would come off.
 pub fn fallen(
   hair: Hair,
+  target: Target,
   camera: Camera,
   columns: Size,
   rows: Size,
@@ -75,7 +81,9 @@ pub fn fallen(
     if not camera.sees(root.at) { continue }
     trace = Trace { camera, path: Path.hanging(root.at) }
     (length, kept_length) = (hair.lengths[strand], kept.lengths[strand])
-    (ink, end_ink): (Ink, Ink) = if kept_length < length {
+    (ink, end_ink): (Ink, Ink) = if target.is_overcut(hair, strand) {
+      (:overcut, :overcut)
+    } else if kept_length < length {
       (:held, :held_end)
     } else {
       (:hair, :hair_end)
@@ -89,8 +97,10 @@ pub fn fallen(
   picture.frame()
 }
 
-// Hanging strands lie on top of each other, so without this tick a layer's end wouldn't show.
+// Hanging strands lie on top of each other, so without this tick a layer's end wouldn't show. An
+// overcut end is a cross, which still shows on paper or on a screen without color.
 fn draw_end(edit picture: Sketch, end: Spot, ink: Ink) {
+  if ink is :overcut { return picture.mark(end, '×', ink) }
   half = vec2(picture.millimeters_per_dot / 2.0, 0.0)
   picture.stroke([end - half, end + half], ink)
 }

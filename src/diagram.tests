@@ -1,3 +1,6 @@
+// Nothing that these tests cut is shorter than this.
+const bald = Target.new(Section.all.map(section => Cut { section, lift: 75, length: 5 }))
+
 // Where one ink is in a picture, in cells.
 data Extent { left: Int, right: Int, top: Int, bottom: Int }
 
@@ -30,7 +33,7 @@ fn drawn(frame: Frame, ink: Ink) -> Extent {
 }
 
 test "held hair runs from the head to the line, and what comes off is beyond it" {
-  frame = held(Hair.uncut(), Cut { section: :back, lift: 90, length: 80 }, 60, 20)
+  frame = held(Hair.uncut(), bald, Cut { section: :back, lift: 90, length: 80 }, 60, 20)
   line = drawn(frame, :scissors)
   expect line.left == line.right
   expect drawn(frame, :held).right == line.left - 1 and drawn(frame, :offcut).left == line.left + 1
@@ -42,19 +45,20 @@ test "the other sections that can be seen are numbered" {
     (Section.right_top, cut.View.side, "12347"),
     (Section.nape, cut.View.back, "235678"),
   )
-  text = held(Hair.uncut(), Cut { section, view, length: 50 }, 60, 20).text()
+  text = held(Hair.uncut(), bald, Cut { section, view, length: 50 }, 60, 20).text()
   expect text.bytes.filter(byte => byte.is_digit()).sorted() == digits.bytes
 }
 
 test "hair that points at the viewer has no line" {
-  frame = held(Hair.uncut(), Cut { section: :back, view: :back, lift: 90, length: 80 }, 60, 20)
+  frame =
+    held(Hair.uncut(), bald, Cut { section: :back, view: :back, lift: 90, length: 80 }, 60, 20)
   expect extent(frame, :scissors) is none
 }
 
 test "a pending cut hangs where it will once it's made" {
   cut = Cut { section: :back, lift: 90, length: 40 }
-  before = fallen(Hair.uncut(), :left, 40, 20, pending: cut)
-  after = fallen(Hair.uncut().after(cut), :left, 40, 20)
+  before = fallen(Hair.uncut(), bald, :left, 40, 20, pending: cut)
+  after = fallen(Hair.uncut().after(cut), bald, :left, 40, 20)
   expect extent(after, :held) is none and extent(after, :offcut) is none
 
   // The fringe's ends are lower than the highest of these.
@@ -63,11 +67,32 @@ test "a pending cut hangs where it will once it's made" {
 
 test "the side view turns to the right side, and doesn't show the far one" {
   hair = Hair.uncut().after(Cut { section: :right_top, length: 100 })
-  expect fallen(hair, :left, 40, 20).text() == fallen(Hair.uncut(), :left, 40, 20).text()
-  expect fallen(hair, :right, 40, 20).text() != fallen(Hair.uncut(), :right, 40, 20).text()
+  expect fallen(hair, bald, :left, 40, 20).text()
+    == fallen(Hair.uncut(), bald, :left, 40, 20).text()
+  expect fallen(hair, bald, :right, 40, 20).text()
+    != fallen(Hair.uncut(), bald, :right, 40, 20).text()
+}
+
+test "the target's ends are dotted on held hair, unless the section is overcut" {
+  cut = Cut { section: :back, lift: 90, length: 120 }
+  target = Target.new([Cut { ..cut, length: 60 }])
+  frame = held(Hair.uncut(), target, cut, 60, 20)
+  goal = drawn(frame, :goal)
+  expect goal.left == goal.right and goal.right < drawn(frame, :scissors).left
+
+  slanted = Hair.uncut().after(Cut { ..cut, length: 70, tilt: 45 })
+  expect extent(held(slanted, target, cut, 60, 20), :goal) is none
+}
+
+test "overcut hair is marked only once the cut is made" {
+  target = Target.new([Cut { section: :nape, length: 80 }])
+  cut = Cut { section: :nape, length: 60 }
+  expect extent(fallen(Hair.uncut(), target, :back, 40, 20, pending: cut), :overcut) is none
+  expect fallen(Hair.uncut().after(cut), target, :back, 40, 20).text().contains("×")
+  expect extent(held(Hair.uncut().after(cut), target, cut, 40, 20), :overcut) is not none
 }
 
 test "any cut can be drawn at any size" (cut: Cut, columns: u8, rows: u8) {
-  expect held(Hair.uncut(), cut, columns, rows).rows == rows
-  expect fallen(Hair.uncut(), cut.camera(), columns, rows, pending: cut).columns == columns
+  expect held(Hair.uncut(), bald, cut, columns, rows).rows == rows
+  expect fallen(Hair.uncut(), bald, cut.camera(), columns, rows, pending: cut).columns == columns
 }

@@ -3,9 +3,9 @@
 import ./cut { Cut }
 
 pub table Hairstyle | title: Str {
-  bob               | "One-length bob"
+  bob               | "Blunt bob"
   a_line            | "A-line bob"
-  graduated         | "Graduated bob"
+  stacked           | "Stacked bob"
   long_layers       | "Long layers"
   crop              | "Layered crop"
 }
@@ -16,7 +16,7 @@ pub fn Hairstyle.steps(self) -> List<Cut> {
   match self {
     :bob => bob
     :a_line => a_line
-    :graduated => graduated
+    :stacked => stacked
     :long_layers => long_layers
     :crop => crop
   }
@@ -47,7 +47,7 @@ const a_line: List<Cut> = [
 ]
 
 // A low lift stacks the ends above the nape.
-const graduated: List<Cut> = [
+const stacked: List<Cut> = [
   Cut { section: :nape, lift: 45, length: 35 },
   Cut { section: :back, lift: 45, length: 65 },
   Cut { section: :crown, lift: 45, length: 140 },

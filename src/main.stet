@@ -7,10 +7,15 @@ import screen_io { ScreenIo }
 import terminal
 import extra/term_ui as ui
 import ./app { App }
+import ./hairstyle { Hairstyle }
 import ./view
 
 // Lift sections of hair from a drawn head, cut them, and see how they fall.
-data Options is cli.Cli {}
+data Options {
+  style: Hairstyle = :bob,  // the first target
+}
+
+Options is cli.Cli { style as "--style" }
 
 // How long the program has to finish after a signal such as SIGTERM.
 const time_to_stop = 5s
@@ -31,8 +36,8 @@ fn run_on_screen(edit app: App) -> ui.Ending {
 }
 
 fn main() -> u8 {
-  _ = cli.read<Options>("haircut") catch e { return cli.report(e) }
-  var app = App.new()
+  options = cli.read<Options>("haircut") catch e { return cli.report(e) }
+  var app = App.new(options.style)
   ending = run_on_screen(edit app) catch e {
     return io.report(1, "haircut: can't use the terminal: {e}")
   }

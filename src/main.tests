@@ -36,3 +36,10 @@ test "it says so if there's no terminal" {
   Terminal.attached = false
   expect main() == 1 and Log.lines.any(line => line.contains("can't use the terminal"))
 }
+
+test "--style chooses the first target" {
+  run_as_written()
+  Env.arguments = ["--style", "crop"]
+  Stdin.after(1s, "q")
+  expect main() == 0 and Stdout.out.contains("Layered crop")
+}

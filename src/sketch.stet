@@ -14,7 +14,9 @@ pub table Ink | layer: Int | style: Style {
   hair_end    | 2          | Style { color: :numbered(214) }
   held        | 2          | Style { color: :cyan }
   held_end    | 2          | Style { color: :numbered(33) }
-  scissors    | 3          | Style { color: :magenta, bold: true }
+  overcut     | 2          | Style { color: :red }
+  goal        | 3          | Style { color: :green, bold: true }
+  scissors    | 4          | Style { color: :magenta, bold: true }
 }
 
 // The part of a drawing that has to be visible.

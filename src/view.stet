@@ -4,22 +4,26 @@ import extra/tui { Run, Style }
 import ./app { App }
 import ./diagram
 import ./head { Section }
+import ./target { Verdict }
 import ./words
 
 // With Shift, or by a page key, the line moves this many steps.
 const long_slide = 6
+
+// Room for "+20.0 cm" and a gap.
+const verdict_width = 9
 
 const hold_keys: List<(Text, Text)> = [
   ("1-8", "section"),
   ("v", "view"),
   ("↑↓", "lift"),
   ("←→", "line"),
-  ("PgUp PgDn", "line ×{long_slide}"),
+  ("PgUp PgDn", "faster"),
   (", .", "tilt"),
   ("Enter", "cut"),
 ]
 
-const other_keys: List<(Text, Text)> = [("q", "quit")]
+const other_keys: List<(Text, Text)> = [("t", "target"), ("q", "quit")]
 
 // This runs again after every key, so the state changes only inside a handler.
 pub fn show(edit app: App) {
@@ -38,18 +42,20 @@ pub fn show(edit app: App) {
 }
 
 fn pictures(app: App) {
-  camera = app.hold.camera()
+  (hair, target, hold) = (app.hair, app.target, app.hold)
   ui.row(height: :fill, () => {
     picture(
       "Held",
-      :percent(42),
-      (columns, rows) => diagram.held(app.hair, app.hold, columns, rows),
+      :percent(40),
+      (columns, rows) => diagram.held(hair, target, hold, columns, rows),
     )
-    picture(
-      "As it falls",
-      :fill,
-      (columns, rows) => diagram.fallen(app.hair, camera, columns, rows, pending: app.hold),
-    )
+    picture("As it falls", :fill, (columns, rows) => {
+      diagram.fallen(hair, target, hold.camera(), columns, rows, pending: hold)
+    })
+
+    picture("Target: {app.style.title}", :fill, (columns, rows) => {
+      diagram.fallen(target.hair, target, hold.camera(), columns, rows)
+    })
   })
 }
 
@@ -60,17 +66,29 @@ fn picture(title: Str, width: ui.Length, draw: fn(Size, Size) -> tui.Frame) {
 }
 
 fn sections(app: App) {
-  ui.row(height: :fixed(2), gap: 2, () => {
+  for row in 0..2 {
+    var runs = List<Run>()
     for pair in Section.all.chunks(2) {
-      ui.column(() => {
-        for section in pair {
-          ui.label("{section.digit()} {section.title}", style: Style {
-            reverse: section == app.hold.section,
-          })
-        }
+      section = pair[row]
+      name = "{section.digit()} {section.title}"
+      padding = max(pair[0].title.size, pair[1].title.size) - section.title.size
+      verdict = app.verdict(section)
+      runs.push(Run { text: name, style: Style { reverse: section == app.hold.section } })
+      runs.push(Run { text: " ".repeat(padding + 1) })
+      runs.push(Run {
+        text: words.brief_verdict(verdict).pad_end(verdict_width),
+        style: verdict_style(verdict),
       })
     }
-  })
+
+    ui.styled_text(runs, wraps: false)
+  }
+}
+
+table verdict_style(verdict: Verdict) -> Style {
+  :overcut(_)  => Style { color: :red, bold: true }
+  :too_long(_) => Style { dim: true }
+  :matches     => Style { color: :green, bold: true }
 }
 
 fn advice(app: App) {
@@ -108,5 +126,6 @@ fn handle_keys(edit app: App) {
   if ui.is_pressed(:char(',')) { app.tilt_line(1) }
   if ui.is_pressed(:char('.')) { app.tilt_line(-1) }
   if ui.is_pressed(:enter) { app.snip() }
+  if ui.is_pressed(:char('t')) { app.next_style() }
   if ui.is_pressed(:char('q')) { ui.quit() }
 }

@@ -16,7 +16,7 @@ fn render(edit session: ui.Session, edit app: App) -> Text {
 
 // The state and the screen after these keys are typed on a standard terminal.
 fn typed(keys: Str) -> (App, Text) {
-  var app = App.new(), session = ui.Session.new((80, 24))
+  var app = App.new(:bob), session = ui.Session.new((80, 24))
   session.send_keys(keys)
   screen = render(edit session, edit app)
   (app, screen)
@@ -73,4 +73,18 @@ test "the fringe is only cut from the side" {
 test "hair that points at the viewer asks for the other view" {
   expect screen_after("5" + up.repeat(6)).contains("points straight at you")
   expect not screen_after("5v" + up.repeat(6)).contains("points straight at you")
+}
+
+test "each section shows how it compares with the target" {
+  expect screen_after("").contains("1 Nape +5.8 cm")
+  expect screen_after(left.repeat(4) + "\r").contains("1 Nape ✓")
+  screen = screen_after(left.repeat(5) + "\r")
+  expect screen.contains("1 Nape OVERCUT") and screen.count("OVERCUT") == 1 and screen.contains("×")
+}
+
+test "t changes the target, and the same hair is judged again" {
+  expect screen_after("").contains("Target: Blunt bob")
+  screen = screen_after(left.repeat(5) + "\rtttt")
+  expect screen.contains("Target: Layered crop") and not screen.contains("OVERCUT")
+  expect app_after("ttttt").style == :bob
 }

@@ -1,5 +1,6 @@
 // How lengths and cuts are put into words.
 import ./cut { Cut, Tilt }
+import ./target { Verdict }
 
 pub fn centimeters(millimeters: Size) -> Text { "{millimeters / 10}.{millimeters % 10} cm" }
 
@@ -12,6 +13,22 @@ pub fn hold(cut: Cut) -> Text { "{cut.section.title}, {cut.view.name} view" }
 
 pub fn setting(cut: Cut) -> Text {
   "lift {cut.lift}°, line at {centimeters(cut.length)}, {tilt(cut.tilt)}"
+}
+
+pub fn verdict(judged: Verdict) -> Text {
+  match judged {
+    :overcut(by) => "overcut by {centimeters(by)}"
+    :too_long(by) => "too long by {centimeters(by)}"
+    :matches => "matches"
+  }
+}
+
+pub fn brief_verdict(judged: Verdict) -> Text {
+  match judged {
+    :overcut(_) => "OVERCUT"
+    :too_long(by) => "+{centimeters(by)}"
+    :matches => "✓"
+  }
 }
 
 test centimeters {
