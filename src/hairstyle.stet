@@ -58,10 +58,14 @@ const stacked: List<Cut> = [
   Cut { section: :fringe, lift: 30, length: 90 },
 ]
 
-// Two cuts leave a V at the nape, and a high lift layers the rest without taking its length.
+// The hem is cut first, to a V at the back. A high lift then adds layers without raising it.
 const long_layers: List<Cut> = [
   Cut { section: :nape, view: :back, length: 135, tilt: 25 },
   Cut { section: :nape, view: :back, length: 135, tilt: -25 },
+  Cut { section: :back, view: :back, length: 190, tilt: 25 },
+  Cut { section: :back, view: :back, length: 190, tilt: -25 },
+  Cut { section: :left_side, length: 165 },
+  Cut { section: :right_side, length: 165 },
   Cut { section: :back, lift: 120, length: 135 },
   Cut { section: :crown, lift: 180, length: 140 },
   Cut { section: :left_side, view: :back, lift: 135, length: 140 },

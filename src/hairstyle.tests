@@ -35,3 +35,8 @@ test "the bob falls level, and the A-line slopes down to the face" {
   expect ends(:bob).all(end => end.z.is_near(-122.5, 2.0))
   expect ends(:a_line).all(end => end.z.is_near(-123.0 - 0.364 * end.x, 3.0))
 }
+
+test "no strand of the long layers hangs below their V" {
+  expect ends(:long_layers)
+    .all(end => end.z > -179.0 + 0.466 * end.y.abs() or end.x > -30.0 and end.z > -135.0)
+}
