@@ -7,11 +7,12 @@ import ./head { Root, roots }
 pub const uncut_hem = 180.0
 const uncut_fringe_hem = 50.0
 
-const uncut_lengths: List<Length> = roots.map(root => uncut_length(root))
+pub const uncut_lengths: List<Length> = roots.map(root => uncut_length(root))
 
 // `lengths` is in the order of `roots`.
 pub type Hair { pub readonly lengths: List<Length> }
   claim @lengths.size == roots.size
+  claim every strand in 0..roots.size { @lengths[strand] <= uncut_lengths[strand] }
 
 pub Hair is Equal
 

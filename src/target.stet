@@ -1,6 +1,6 @@
 // How a head of hair compares with a style, strand by strand.
-import ./cut { Cut }
-import ./hair { Hair }
+import ./cut { Cut, max_length }
+import ./hair { Hair, uncut_lengths }
 import ./head { Section, roots }
 
 // A strand may be this many millimeters too long and still match. It may never be too short.
@@ -10,10 +10,34 @@ pub const allowance = 5
 pub type Verdict = overcut(Size) | too_long(Size) | matches
 
 pub type Target { pub readonly steps: List<Cut>, pub readonly hair: Hair }
+  claim is_result_of(@hair, @steps)
+
+// The most that a cut leaves of a strand.
+spec fn limit(cut: Cut, strand: Int) -> Int {
+  if roots[strand].section == cut.section {
+    cut.crossing(roots[strand]) else max_length
+  } else {
+    max_length
+  }
+}
+
+// Each strand ends at the nearest line that crossed it, or else is uncut.
+spec fn is_result_of(hair: Hair, steps: [Cut]) -> Bool {
+  every strand in 0..roots.size {
+    length = hair.lengths[strand]
+    (every step in steps { length <= limit(step, strand) })
+      and (length == uncut_lengths[strand] or any step in steps { length == limit(step, strand) })
+  }
+}
 
 pub fn Target.new(steps: [Cut]) -> Target {
   var hair = Hair.uncut()
-  for step in steps { hair = hair.after(step) }
+  for done, step in steps {
+    invariant is_result_of(hair, steps[..done])
+
+    hair = hair.after(step)
+  }
+
   Target { steps, hair }
 }
 
@@ -45,4 +69,33 @@ pub fn Target.judge(self, hair: Hair, section: Section) -> Verdict {
   } else {
     :matches
   }
+}
+
+// The first of the trainer's steps that's still needed, and is in a section that isn't overcut.
+pub fn Target.suggest(self, hair: Hair) -> Cut? {
+  // No strand in the suggested section is shorter than the target.
+  claim if result is some(cut) {
+    every strand, root in roots {
+      if root.section == cut.section { hair.lengths[strand] >= @hair.lengths[strand] }
+    }
+  }
+
+  // Making the cut takes off some hair, and none that the target needs.
+  claim if result is some(cut) { hair.after(cut) != hair }
+  claim if result is some(cut) {
+    every strand in 0..roots.size {
+      hair.after(cut).lengths[strand] >= min(hair.lengths[strand], @hair.lengths[strand])
+    }
+  }
+
+  // There's a suggestion for as long as some section is merely too long.
+  claim if result is none {
+    every section: Section { @judge(hair, section) is not :too_long(_) }
+  }
+
+  for step in @steps {
+    if @judge(hair, step.section) is :too_long(_) and hair.after(step) != hair { return step }
+  }
+
+  none
 }

@@ -1,3 +1,5 @@
+import ./hairstyle { Hairstyle }
+
 const level_nape = Cut { section: :nape, length: 80 }
 
 fn verdict_after(cut: Cut) -> Verdict {
@@ -26,5 +28,41 @@ test "a verdict gives the worst strand's error" (goal: Cut, made: Cut) {
     :overcut(by) => expect errors.min() == -by
     :too_long(by) => expect errors.max() == by
     :matches => expect errors.all(error => 0 <= error <= 5)
+  }
+}
+
+test "an overcut section is passed over, though part of it is still too long" {
+  back = Cut { section: :back, length: 135 }
+  target = Target.new([level_nape, back])
+  expect target.suggest(Hair.uncut()) == level_nape
+
+  slanted = Hair.uncut().after(Cut { ..level_nape, view: :back, length: 100, tilt: 20 })
+  expect slanted.after(level_nape) != slanted
+  expect target.suggest(slanted) == back
+  expect target.suggest(slanted.after(back)) is none
+}
+
+test "a target with no steps needs nothing" { expect Target.new([]).suggest(Hair.uncut()) is none }
+
+type FewCuts = List<Cut> where it.size <= 6
+
+test "following the suggestions finishes every section that wasn't overcut" (
+  style: Hairstyle,
+  cuts: FewCuts,
+) {
+  target = Target.new(style.steps())
+  start = Target.new(cuts).hair
+  var hair = start
+  for _ in target.steps {
+    if target.suggest(hair) is some(step) { hair = hair.after(step) }
+  }
+
+  expect target.suggest(hair) is none
+  for strand, root in roots {
+    if target.judge(start, root.section) is :overcut(_) {
+      expect hair.lengths[strand] == start.lengths[strand]
+    } else {
+      expect 0 <= hair.lengths[strand] - target.hair.lengths[strand] <= 5
+    }
   }
 }
