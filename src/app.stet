@@ -35,8 +35,15 @@ pub fn App.next_style(edit self) {
 }
 
 // The lift and the line stay as they are, since neighboring sections are often cut alike.
-pub fn App.choose(edit self, section: Section) {
-  @hold = Cut { ..@hold, section, view: if section is :fringe { :side } else { @hold.view } }
+pub fn App.choose(edit self, section: Section) { @hold = in_sight(Cut { ..@hold, section }) }
+
+fn in_sight(cut: Cut) -> Cut {
+  if cut.section is :fringe { Cut { ..cut, view: :side } } else { cut }
+}
+
+// This only sets the cut up. The trainee looks at it, and makes it herself.
+pub fn App.hold_suggestion(edit self) {
+  if @target.suggest(@hair) is some(step) { @hold = in_sight(step) }
 }
 
 pub fn App.choose_next(edit self, steps: Int) {

@@ -23,7 +23,7 @@ const hold_keys: List<(Text, Text)> = [
   ("Enter", "cut"),
 ]
 
-const other_keys: List<(Text, Text)> = [("t", "target"), ("q", "quit")]
+const other_keys: List<(Text, Text)> = [("s", "hold as suggested"), ("t", "target"), ("q", "quit")]
 
 // This runs again after every key, so the state changes only inside a handler.
 pub fn show(edit app: App) {
@@ -34,8 +34,9 @@ pub fn show(edit app: App) {
 
   pictures(app)
   sections(app)
-  ui.label("{words.hold(app.hold)}: {words.setting(app.hold)}", style: Style { color: :cyan })
-  ui.column(height: :fixed(2), () => advice(app))
+  ui.label("Holding:   {words.summary(app.hold)}", style: Style { color: :cyan })
+  ui.label(suggestion(app), style: Style { color: :green })
+  ui.label(warning(app), style: Style { color: :yellow })
   key_line(hold_keys)
   key_line(other_keys)
   handle_keys(edit app)
@@ -91,14 +92,32 @@ table verdict_style(verdict: Verdict) -> Style {
   :matches     => Style { color: :green, bold: true }
 }
 
-fn advice(app: App) {
-  if not app.notice.is_empty() { return ui.text(app.notice, style: Style { color: :yellow }) }
-  if app.hold.line() is none {
-    ui.text(
-      "This hair points straight at you. Press v to see it from where you can cut it.",
-      style: Style { color: :yellow },
-    )
+fn suggestion(app: App) -> Text {
+  if app.target.suggest(app.hair) is some(step) { return "Suggested: {words.summary(step)}" }
+  if Section.all.all(section => app.verdict(section) is :matches) {
+    "Every section matches the target."
+  } else {
+    "Nothing more to cut: what doesn't match is overcut."
   }
+}
+
+// What the trainee most needs to know about the section that she's holding.
+fn warning(app: App) -> Text {
+  section = app.hold.section
+  if not app.notice.is_empty() { return app.notice }
+  if app.verdict(section) is :overcut(_) {
+    return "{section.title} is {words.verdict(app.verdict(section))}. Cut no more here."
+  }
+
+  if app.hold.line() is none {
+    return "This hair points straight at you. Press v to turn the head."
+  }
+
+  if app.target.judge(app.hair.after(app.hold), section) is :overcut(by) {
+    return "Careful: this cut would leave hair {words.centimeters(by)} shorter than the target."
+  }
+
+  ""
 }
 
 fn key_line(keys: [(Text, Text)]) {
@@ -126,6 +145,7 @@ fn handle_keys(edit app: App) {
   if ui.is_pressed(:char(',')) { app.tilt_line(1) }
   if ui.is_pressed(:char('.')) { app.tilt_line(-1) }
   if ui.is_pressed(:enter) { app.snip() }
+  if ui.is_pressed(:char('s')) { app.hold_suggestion() }
   if ui.is_pressed(:char('t')) { app.next_style() }
   if ui.is_pressed(:char('q')) { ui.quit() }
 }

@@ -1,6 +1,7 @@
 // A Session runs the view with no terminal.
 import ./cut { Cut }
 import ./hair { Hair }
+import ./hairstyle { Hairstyle }
 
 const up = "\x1b[A"
 const down = "\x1b[B"
@@ -27,7 +28,7 @@ fn screen_after(keys: Str) -> Text { typed(keys).1 }
 
 test "the board opens with the nape hanging, and all of it fits" {
   screen = screen_after("")
-  expect screen.contains("Nape, side view: lift 0°, line at 10.0 cm, square to the hair")
+  expect screen.contains("Nape, side view: lift 0°, line at 10.0 cm, tilt 0°")
   expect screen.contains("8 Right top")
     and screen.contains("Enter cut")
     and screen.contains("q quit")
@@ -87,4 +88,40 @@ test "t changes the target, and the same hair is judged again" {
   screen = screen_after(left.repeat(5) + "\rtttt")
   expect screen.contains("Target: Layered crop") and not screen.contains("OVERCUT")
   expect app_after("ttttt").style == :bob
+}
+
+test "s holds the suggested cut, and doesn't make it" {
+  (app, screen) = typed("s")
+  expect screen.contains("Suggested: Nape, back view: lift 0°, line at 8.0 cm")
+  expect screen.contains("Holding:   Nape, back view: lift 0°, line at 8.0 cm")
+  expect app.hair == Hair.uncut()
+}
+
+test "the suggestions lead to each style" {
+  style = each(Hairstyle.all)
+  (app, screen) = typed("t".repeat(Int(style)) + "s\r".repeat(style.steps().size))
+  expect app.hair == app.target.hair
+  expect screen.count("✓") == 8 and screen.contains("Every section matches")
+}
+
+test "each of a trainer's steps can be set by hand" {
+  for step in each(Hairstyle.all).steps() {
+    keys = "{step.section.digit()}"
+      + (if step.view is :back { "v" } else { "" })
+      + up.repeat(step.lift / 15)
+      + (if step.length < 100 { left } else { right }).repeat((step.length - 100).abs() / 5)
+      + (if step.tilt < 0 { "." } else { "," }).repeat(step.tilt.abs() / 5)
+    expect app_after(keys).hold == step
+  }
+}
+
+test "there's a warning before an overcut, and no suggestion there after it" {
+  expect not screen_after(left.repeat(4)).contains("Careful")
+  expect screen_after(left.repeat(5)).contains("this cut would leave hair 0.5 cm shorter")
+
+  // This leaves one side of the nape too short, and the other too long.
+  overcut = "v,,,,\r"
+  expect screen_after(overcut).contains("Cut no more here.")
+  expect screen_after(overcut).contains("Suggested: Back")
+  expect screen_after(overcut + "s\r".repeat(7)).contains("Nothing more to cut")
 }

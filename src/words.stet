@@ -1,18 +1,13 @@
 // How lengths and cuts are put into words.
-import ./cut { Cut, Tilt }
+import ./cut { Cut }
 import ./target { Verdict }
 
 pub fn centimeters(millimeters: Size) -> Text { "{millimeters / 10}.{millimeters % 10} cm" }
 
-pub fn tilt(degrees: Tilt) -> Text {
-  if degrees == 0 { return "square to the hair" }
-  "tilted {degrees.abs()}° {if degrees > 0 { "counterclockwise" } else { "clockwise" }}"
-}
-
-pub fn hold(cut: Cut) -> Text { "{cut.section.title}, {cut.view.name} view" }
-
-pub fn setting(cut: Cut) -> Text {
-  "lift {cut.lift}°, line at {centimeters(cut.length)}, {tilt(cut.tilt)}"
+// This fits on one row of the board.
+pub fn summary(cut: Cut) -> Text {
+  sign = if cut.tilt > 0 { "+" } else { "" }
+  "{cut.section.title}, {cut.view.name} view: lift {cut.lift}°, line at {centimeters(cut.length)}, tilt {sign}{cut.tilt}°"
 }
 
 pub fn verdict(judged: Verdict) -> Text {
@@ -37,8 +32,7 @@ test centimeters {
   208 => "20.8 cm"
 }
 
-test tilt {
-  0  => "square to the hair"
-  15 => "tilted 15° counterclockwise"
-  -5 => "tilted 5° clockwise"
+test summary {
+  Cut { section: :nape, length: 80, tilt: -5 }                        => "Nape, side view: lift 0°, line at 8.0 cm, tilt -5°"
+  Cut { section: :crown, view: :back, lift: 45, length: 5, tilt: 15 } => "Crown, back view: lift 45°, line at 0.5 cm, tilt +15°"
 }
