@@ -1,6 +1,6 @@
 // The state of the board, and what the trainee can do to it. This knows nothing about the screen.
 import ./cut { Cut, max_length, max_tilt }
-import ./hair { Hair }
+import ./haircut { Haircut }
 import ./hairstyle { Hairstyle }
 import ./head { Section }
 import ./target { Target, Verdict }
@@ -10,23 +10,26 @@ pub const lift_step = 15
 pub const length_step = 5
 pub const tilt_step = 5
 
+pub type Screen = board | confirming_new_head
+
 pub type App {
   pub readonly style: Hairstyle,
   pub readonly target: Target,
-  pub readonly hair: Hair,
+  pub readonly work: Haircut,
   // The cut that the scissors would make now.
   pub readonly hold: Cut = Cut { section: :nape, length: 100 },
   // Why the last key did nothing. The next key clears it.
   pub notice: Text = "",
+  pub screen: Screen = :board,
 }
   // The head hides the fringe in the back view.
   claim not (@hold.section is :fringe and @hold.view is :back)
 
 pub fn App.new(style: Hairstyle) -> App {
-  App { style, target: Target.new(style.steps()), hair: Hair.uncut() }
+  App { style, target: Target.new(style.steps()), work: Haircut.new([]) }
 }
 
-pub fn App.verdict(self, section: Section) -> Verdict { @target.judge(@hair, section) }
+pub fn App.verdict(self, section: Section) -> Verdict { @target.judge(@work.hair, section) }
 
 // The hair stays as it is, to be judged against the new target.
 pub fn App.next_style(edit self) {
@@ -43,7 +46,7 @@ fn in_sight(cut: Cut) -> Cut {
 
 // This only sets the cut up. The trainee looks at it, and makes it herself.
 pub fn App.hold_suggestion(edit self) {
-  if @target.suggest(@hair) is some(step) { @hold = in_sight(step) }
+  if @target.suggest(@work.hair) is some(step) { @hold = in_sight(step) }
 }
 
 pub fn App.choose_next(edit self, steps: Int) {
@@ -75,12 +78,18 @@ pub fn App.tilt_line(edit self, steps: Int) {
 }
 
 pub fn App.snip(edit self) {
-  claim @hair == (old @hair).after(old @hold)
+  claim @work.hair == (old @work.hair).after(old @hold)
 
-  shorter = @hair.after(@hold)
-  if shorter == @hair {
-    return @notice.add("The scissors missed: no hair crosses the line.")
-  }
-
-  @hair = shorter
+  if not @work.add(@hold) { @notice = "The scissors missed: no hair crosses the line." }
 }
+
+// The cut that's taken back is held again, so that it can be corrected.
+pub fn App.undo(edit self) {
+  if @work.undo() is some(step) {
+    @hold = in_sight(step)
+  } else {
+    @notice = "There's no cut to undo."
+  }
+}
+
+pub fn App.start_over(edit self) { self = App.new(@style) }

@@ -58,7 +58,9 @@ pub fn held(hair: Hair, target: Target, cut: Cut, columns: Size, rows: Size) -> 
     ink: Ink = if target.is_overcut(hair, strand) { :overcut } else { :held }
     trace.draw(edit picture, 0, kept.lengths[strand], ink)
     trace.draw(edit picture, kept.lengths[strand], hair.lengths[strand], :offcut)
-    if shows_goal { picture.plot(trace.at(target.hair.lengths[strand]), :goal) }
+    if shows_goal {
+      picture.plot(trace.at(target.goal.hair.lengths[strand]), :goal)
+    }
   }
 
   picture.stroke(line, :scissors)

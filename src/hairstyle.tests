@@ -1,12 +1,13 @@
 import ./drape { Path }
 import ./hair { Hair }
+import ./haircut { Haircut }
 import ./head { Point, Section, roots }
 import ./target { Target }
 
 // Where each strand ends when it hangs, apart from the fringe.
 fn ends(style: Hairstyle) -> List<Point> {
   var found = List<Point>()
-  for strand, length in Target.new(style.steps()).hair.lengths {
+  for strand, length in Haircut.new(style.steps()).hair.lengths {
     root = roots[strand]
     if root.section is not :fringe { found.push(Path.hanging(root.at).at(F64(length))) }
   }
@@ -18,7 +19,7 @@ test "every style has work to do in every section, and each of its steps cuts so
   steps = each(Hairstyle.all).steps()
   expect Section.all.all(section => Target.new(steps).judge(Hair.uncut(), section) is :too_long(_))
   for at in 0..steps.size {
-    expect Target.new(steps[..at]).hair != Target.new(steps[..at + 1]).hair
+    expect Haircut.new(steps[..at]).hair != Haircut.new(steps[..at + 1]).hair
   }
 }
 

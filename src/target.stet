@@ -1,6 +1,7 @@
 // How a head of hair compares with a style, strand by strand.
-import ./cut { Cut, max_length }
-import ./hair { Hair, uncut_lengths }
+import ./cut { Cut }
+import ./hair { Hair }
+import ./haircut { Haircut }
 import ./head { Section, roots }
 
 // A strand may be this many millimeters too long and still match. It may never be too short.
@@ -9,56 +10,28 @@ pub const allowance = 5
 // The numbers are the millimeters by which the section's worst strand is off.
 pub type Verdict = overcut(Size) | too_long(Size) | matches
 
-pub type Target { pub readonly steps: List<Cut>, pub readonly hair: Hair }
-  claim is_result_of(@hair, @steps)
+pub type Target { pub readonly goal: Haircut }
 
-// The most that a cut leaves of a strand.
-spec fn limit(cut: Cut, strand: Int) -> Int {
-  if roots[strand].section == cut.section {
-    cut.crossing(roots[strand]) else max_length
-  } else {
-    max_length
-  }
-}
-
-// Each strand ends at the nearest line that crossed it, or else is uncut.
-spec fn is_result_of(hair: Hair, steps: [Cut]) -> Bool {
-  every strand in 0..roots.size {
-    length = hair.lengths[strand]
-    (every step in steps { length <= limit(step, strand) })
-      and (length == uncut_lengths[strand] or any step in steps { length == limit(step, strand) })
-  }
-}
-
-pub fn Target.new(steps: [Cut]) -> Target {
-  var hair = Hair.uncut()
-  for done, step in steps {
-    invariant is_result_of(hair, steps[..done])
-
-    hair = hair.after(step)
-  }
-
-  Target { steps, hair }
-}
+pub fn Target.new(steps: [Cut]) -> Target { Target { goal: Haircut.new(steps) } }
 
 pub fn Target.is_overcut(self, hair: Hair, strand: Size) -> Bool {
-  hair.lengths[strand] < @hair.lengths[strand]
+  hair.lengths[strand] < @goal.hair.lengths[strand]
 }
 
 // Overcut comes first, since a section can be too short in one place and too long in another.
 pub fn Target.judge(self, hair: Hair, section: Section) -> Verdict {
   claim (result is :overcut(_)) == any strand, root in roots {
-    root.section == section and hair.lengths[strand] < @hair.lengths[strand]
+    root.section == section and hair.lengths[strand] < @goal.hair.lengths[strand]
   }
 
   claim (result is :matches) == every strand, root in roots {
-    if root.section == section { 0 <= hair.lengths[strand] - @hair.lengths[strand] <= 5 }
+    if root.section == section { 0 <= hair.lengths[strand] - @goal.hair.lengths[strand] <= 5 }
   }
 
   var shortfall = 0, excess = 0
   for strand, root in roots {
     if root.section != section { continue }
-    difference = hair.lengths[strand] - @hair.lengths[strand]
+    difference = hair.lengths[strand] - @goal.hair.lengths[strand]
     (shortfall, excess) = (max(shortfall, -difference), max(excess, difference))
   }
 
@@ -76,7 +49,7 @@ pub fn Target.suggest(self, hair: Hair) -> Cut? {
   // No strand in the suggested section is shorter than the target.
   claim if result is some(cut) {
     every strand, root in roots {
-      if root.section == cut.section { hair.lengths[strand] >= @hair.lengths[strand] }
+      if root.section == cut.section { hair.lengths[strand] >= @goal.hair.lengths[strand] }
     }
   }
 
@@ -84,7 +57,7 @@ pub fn Target.suggest(self, hair: Hair) -> Cut? {
   claim if result is some(cut) { hair.after(cut) != hair }
   claim if result is some(cut) {
     every strand in 0..roots.size {
-      hair.after(cut).lengths[strand] >= min(hair.lengths[strand], @hair.lengths[strand])
+      hair.after(cut).lengths[strand] >= min(hair.lengths[strand], @goal.hair.lengths[strand])
     }
   }
 
@@ -93,7 +66,7 @@ pub fn Target.suggest(self, hair: Hair) -> Cut? {
     every section: Section { @judge(hair, section) is not :too_long(_) }
   }
 
-  for step in @steps {
+  for step in @goal.steps {
     if @judge(hair, step.section) is :too_long(_) and hair.after(step) != hair { return step }
   }
 

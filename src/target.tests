@@ -23,7 +23,7 @@ test "a section that's short on one side and long on the other is overcut" {
 test "a verdict gives the worst strand's error" (goal: Cut, made: Cut) {
   (target, hair) = (Target.new([goal]), Hair.uncut().after(Cut { ..made, section: goal.section }))
   var errors = List<Int>()
-  for strand, length in hair.lengths { errors.push(length - target.hair.lengths[strand]) }
+  for strand, length in hair.lengths { errors.push(length - target.goal.hair.lengths[strand]) }
   match target.judge(hair, goal.section) {
     :overcut(by) => expect errors.min() == -by
     :too_long(by) => expect errors.max() == by
@@ -51,9 +51,9 @@ test "following the suggestions finishes every section that wasn't overcut" (
   cuts: FewCuts,
 ) {
   target = Target.new(style.steps())
-  start = Target.new(cuts).hair
+  start = Haircut.new(cuts).hair
   var hair = start
-  for _ in target.steps {
+  for _ in target.goal.steps {
     if target.suggest(hair) is some(step) { hair = hair.after(step) }
   }
 
@@ -62,7 +62,7 @@ test "following the suggestions finishes every section that wasn't overcut" (
     if target.judge(start, root.section) is :overcut(_) {
       expect hair.lengths[strand] == start.lengths[strand]
     } else {
-      expect 0 <= hair.lengths[strand] - target.hair.lengths[strand] <= 5
+      expect 0 <= hair.lengths[strand] - target.goal.hair.lengths[strand] <= 5
     }
   }
 }

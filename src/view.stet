@@ -23,7 +23,13 @@ const hold_keys: List<(Text, Text)> = [
   ("Enter", "cut"),
 ]
 
-const other_keys: List<(Text, Text)> = [("s", "hold as suggested"), ("t", "target"), ("q", "quit")]
+const other_keys: List<(Text, Text)> = [
+  ("s", "hold as suggested"),
+  ("u", "undo"),
+  ("n", "new head"),
+  ("t", "target"),
+  ("q", "quit"),
+]
 
 // This runs again after every key, so the state changes only inside a handler.
 pub fn show(edit app: App) {
@@ -40,10 +46,23 @@ pub fn show(edit app: App) {
   key_line(hold_keys)
   key_line(other_keys)
   handle_keys(edit app)
+  if app.screen is :confirming_new_head { new_head_dialog(edit app) }
+}
+
+fn new_head_dialog(edit app: App) {
+  ui.dialog("new", "Start again on a new head?", () => {
+    ui.label("Your cuts so far will be lost.")
+    if ui.is_pressed(:char('y'), help: "start again") { app.start_over() }
+    if ui.is_pressed(:escape, help: "keep them") or ui.is_pressed(:char('n')) {
+      app.screen = :board
+    }
+
+    ui.key_help()
+  })
 }
 
 fn pictures(app: App) {
-  (hair, target, hold) = (app.hair, app.target, app.hold)
+  (hair, target, hold) = (app.work.hair, app.target, app.hold)
   ui.row(height: :fill, () => {
     picture(
       "Held",
@@ -55,7 +74,7 @@ fn pictures(app: App) {
     })
 
     picture("Target: {app.style.title}", :fill, (columns, rows) => {
-      diagram.fallen(target.hair, target, hold.camera(), columns, rows)
+      diagram.fallen(target.goal.hair, target, hold.camera(), columns, rows)
     })
   })
 }
@@ -93,7 +112,7 @@ table verdict_style(verdict: Verdict) -> Style {
 }
 
 fn suggestion(app: App) -> Text {
-  if app.target.suggest(app.hair) is some(step) { return "Suggested: {words.summary(step)}" }
+  if app.target.suggest(app.work.hair) is some(step) { return "Suggested: {words.summary(step)}" }
   if Section.all.all(section => app.verdict(section) is :matches) {
     "Every section matches the target."
   } else {
@@ -113,7 +132,7 @@ fn warning(app: App) -> Text {
     return "This hair points straight at you. Press v to turn the head."
   }
 
-  if app.target.judge(app.hair.after(app.hold), section) is :overcut(by) {
+  if app.target.judge(app.work.hair.after(app.hold), section) is :overcut(by) {
     return "Careful: this cut would leave hair {words.centimeters(by)} shorter than the target."
   }
 
@@ -146,6 +165,8 @@ fn handle_keys(edit app: App) {
   if ui.is_pressed(:char('.')) { app.tilt_line(-1) }
   if ui.is_pressed(:enter) { app.snip() }
   if ui.is_pressed(:char('s')) { app.hold_suggestion() }
+  if ui.is_pressed(:char('u')) { app.undo() }
+  if ui.is_pressed(:char('n')) { app.screen = :confirming_new_head }
   if ui.is_pressed(:char('t')) { app.next_style() }
   if ui.is_pressed(:char('q')) { ui.quit() }
 }

@@ -55,8 +55,8 @@ test "the lift and the line stop at the ends of their ranges" {
 
 test "only Enter changes the hair" {
   keys = "2{up.repeat(6)}{page_up}"
-  expect app_after(keys + down.repeat(6) + "v3,").hair == Hair.uncut()
-  expect app_after(keys + "\r").hair
+  expect app_after(keys + down.repeat(6) + "v3,").work.hair == Hair.uncut()
+  expect app_after(keys + "\r").work.hair
     == Hair.uncut().after(Cut { section: :back, lift: 90, length: 70 })
 }
 
@@ -94,13 +94,13 @@ test "s holds the suggested cut, and doesn't make it" {
   (app, screen) = typed("s")
   expect screen.contains("Suggested: Nape, back view: lift 0°, line at 8.0 cm")
   expect screen.contains("Holding:   Nape, back view: lift 0°, line at 8.0 cm")
-  expect app.hair == Hair.uncut()
+  expect app.work.hair == Hair.uncut()
 }
 
 test "the suggestions lead to each style" {
   style = each(Hairstyle.all)
   (app, screen) = typed("t".repeat(Int(style)) + "s\r".repeat(style.steps().size))
-  expect app.hair == app.target.hair
+  expect app.work.hair == app.target.goal.hair
   expect screen.count("✓") == 8 and screen.contains("Every section matches")
 }
 
@@ -124,4 +124,19 @@ test "there's a warning before an overcut, and no suggestion there after it" {
   expect screen_after(overcut).contains("Cut no more here.")
   expect screen_after(overcut).contains("Suggested: Back")
   expect screen_after(overcut + "s\r".repeat(7)).contains("Nothing more to cut")
+}
+
+test "u takes back an overcut, and holds that cut again" {
+  (app, screen) = typed("s\rs{left}\r5u")
+  expect app.work.hair == app_after("s\r").work.hair and not screen.contains("OVERCUT")
+  expect app.hold == Cut { section: :back, view: :back, length: 130 }
+  expect screen_after("u").contains("no cut to undo")
+}
+
+test "a new head needs a yes, and keeps the target" {
+  expect screen_after("ts\rn").contains("Start again on a new head?")
+  expect app_after("ts\rn\ru{each("n", "\x1b")}").work.steps.size == 1
+  app = app_after("ts\rny")
+  expect app.work.hair == Hair.uncut() and app.work.steps.is_empty()
+  expect app.style == :a_line and app.screen == :board
 }

@@ -1,0 +1,71 @@
+// A head of hair, and the cuts that made it. A trainee's work and a trainer's style are each one.
+import ./cut { Cut, max_length }
+import ./hair { Hair, uncut_lengths }
+import ./head { roots }
+
+pub type Haircut { pub readonly steps: List<Cut>, pub readonly hair: Hair }
+  claim is_result_of(@hair, @steps)
+
+// The most that a cut leaves of a strand.
+spec fn limit(cut: Cut, strand: Int) -> Int {
+  if roots[strand].section == cut.section {
+    cut.crossing(roots[strand]) else max_length
+  } else {
+    max_length
+  }
+}
+
+// Each strand ends at the nearest line that crossed it, or else is uncut.
+spec fn is_result_of(hair: Hair, steps: [Cut]) -> Bool {
+  every strand in 0..roots.size {
+    length = hair.lengths[strand]
+    (every step in steps { length <= limit(step, strand) })
+      and (length == uncut_lengths[strand] or any step in steps { length == limit(step, strand) })
+  }
+}
+
+// Makes these cuts on a new head.
+pub fn Haircut.new(steps: [Cut]) -> Haircut {
+  claim result.steps == steps
+
+  var hair = Hair.uncut()
+  for done, step in steps {
+    invariant is_result_of(hair, steps[..done])
+
+    hair = hair.after(step)
+  }
+
+  Haircut { steps, hair }
+}
+
+// A cut that takes nothing off isn't a step, and returns false.
+pub fn Haircut.add(edit self, cut: Cut) -> Bool {
+  claim @hair == (old @hair).after(cut)
+  claim result == (@hair != old @hair)
+  claim @steps == if result { old @steps + [cut] } else { old @steps }
+
+  shorter = @hair.after(cut)
+  if shorter == @hair { return false }
+  @steps.push(cut)
+  @hair = shorter
+  true
+}
+
+// Forgets the last step, and returns it.
+pub fn Haircut.undo(edit self) -> Cut? {
+  claim if result is some(step) {
+    @steps + [step] == old @steps
+  } else {
+    (old @steps).is_empty() and @steps.is_empty()
+  }
+
+  last = try @steps.last()
+  self = Haircut.new(@steps[..@steps.size - 1])
+  last
+}
+
+// Repeating a haircut's steps on a new head gives the same hair.
+pub proof fn steps_decide_the_hair(a: Haircut, b: Haircut) {
+  require a.steps == b.steps
+  claim a.hair == b.hair
+}
