@@ -34,10 +34,38 @@ fn Trace.draw(self, edit picture: Sketch, from: Length, to: Length, ink: Ink) {
   picture.stroke(spots, ink)
 }
 
-// The rest of the hair is left out, as it would be clipped out of the way. While the section is too
+// One section and the line across it. The rest of the hair is left out, as it would be clipped out
+// of the way.
+pub fn step(hair: Hair, cut: Cut, columns: Size, rows: Size) -> Frame {
+  sketch_step(hair, cut, columns, rows).frame()
+}
+
+// A step that's being set up, with the numbers of the other sections. While the held one is too
 // long, a dot on each strand shows where the target would have it end.
 pub fn held(hair: Hair, target: Target, cut: Cut, columns: Size, rows: Size) -> Frame {
+  var picture = sketch_step(hair, cut, columns, rows)
   camera = cut.camera()
+  for section in Section.all {
+    if section != cut.section and camera.sees(section.guide()) {
+      picture.mark(camera.project(section.guide()), section.digit(), :head)
+    }
+  }
+
+  shows_goal = target.judge(hair, cut.section) is :too_long(_)
+  for (strand, trace) in held_traces(cut) {
+    if target.is_overcut(hair, strand) {
+      trace.draw(edit picture, 0, hair.lengths[strand], :overcut)
+    }
+
+    if shows_goal {
+      picture.plot(trace.at(target.goal.hair.lengths[strand]), :goal)
+    }
+  }
+
+  picture.frame()
+}
+
+fn sketch_step(hair: Hair, cut: Cut, columns: Size, rows: Size) -> Sketch {
   traces = held_traces(cut)
   line = line_ends(cut)
   var bounds = portrait.bounds
@@ -45,26 +73,15 @@ pub fn held(hair: Hair, target: Target, cut: Cut, columns: Size, rows: Size) -> 
   for (strand, trace) in traces { bounds.include(trace.at(hair.lengths[strand])) }
 
   var picture = Sketch.new(columns, rows, bounds)
-  portrait.draw(edit picture, camera)
-  for section in Section.all {
-    if section != cut.section and camera.sees(section.guide()) {
-      picture.mark(camera.project(section.guide()), section.digit(), :head)
-    }
-  }
-
+  portrait.draw(edit picture, cut.camera())
   kept = hair.after(cut)
-  shows_goal = target.judge(hair, cut.section) is :too_long(_)
   for (strand, trace) in traces {
-    ink: Ink = if target.is_overcut(hair, strand) { :overcut } else { :held }
-    trace.draw(edit picture, 0, kept.lengths[strand], ink)
+    trace.draw(edit picture, 0, kept.lengths[strand], :held)
     trace.draw(edit picture, kept.lengths[strand], hair.lengths[strand], :offcut)
-    if shows_goal {
-      picture.plot(trace.at(target.goal.hair.lengths[strand]), :goal)
-    }
   }
 
   picture.stroke(line, :scissors)
-  picture.frame()
+  picture
 }
 
 // If a cut is `pending`, this shows where its strands would end, and what would come off.

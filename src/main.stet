@@ -7,12 +7,14 @@ import screen_io { ScreenIo }
 import terminal
 import extra/term_ui as ui
 import ./app { App }
+import ./card
 import ./hairstyle { Hairstyle }
 import ./view
 
 // Lift sections of hair from a drawn head, cut them, and see how they fall.
 data Options {
   style: Hairstyle = :bob,  // the first target
+  card: Bool,               // print the trainer's card for that style, with no board
 }
 
 Options is cli.Cli { style as "--style" }
@@ -35,9 +37,21 @@ fn run_on_screen(edit app: App) -> ui.Ending {
   ending
 }
 
+fn print_card(lines: [Text]) -> u8 {
+  io.write_stdout(lines.join("\n") + "\n") catch e {
+    return io.report(1, "haircut: can't print the card: {e}")
+  }
+
+  0
+}
+
 fn main() -> u8 {
   options = cli.read<Options>("haircut") catch e { return cli.report(e) }
   var app = App.new(options.style)
+  if options.card {
+    return print_card(card.lines(app.style.title, app.target.goal, app.target))
+  }
+
   ending = run_on_screen(edit app) catch e {
     return io.report(1, "haircut: can't use the terminal: {e}")
   }

@@ -43,3 +43,10 @@ test "--style chooses the first target" {
   Stdin.after(1s, "q")
   expect main() == 0 and Stdout.out.contains("Layered crop")
 }
+
+test "--card prints the trainer's card, with no terminal" {
+  run_as_written()
+  Terminal.attached = false
+  Env.arguments = ["--style", "a-line", "--card"]
+  expect main() == 0 and Stdout.out.starts_with("TEACHING CARD: A-line bob, 8 steps\n")
+}

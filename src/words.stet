@@ -1,8 +1,13 @@
 // How lengths and cuts are put into words.
-import ./cut { Cut }
+import ./cut { Cut, Tilt }
 import ./target { Verdict }
 
 pub fn centimeters(millimeters: Size) -> Text { "{millimeters / 10}.{millimeters % 10} cm" }
+
+pub fn tilt(degrees: Tilt) -> Text {
+  if degrees == 0 { return "square to the hair" }
+  "tilted {degrees.abs()}° {if degrees > 0 { "counterclockwise" } else { "clockwise" }}"
+}
 
 // This fits on one row of the board.
 pub fn summary(cut: Cut) -> Text {
