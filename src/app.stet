@@ -1,4 +1,5 @@
 // The state of the board, and what the trainee can do to it. This knows nothing about the screen.
+import ./card
 import ./cut { Cut, max_length, max_tilt }
 import ./haircut { Haircut }
 import ./hairstyle { Hairstyle }
@@ -10,7 +11,7 @@ pub const lift_step = 15
 pub const length_step = 5
 pub const tilt_step = 5
 
-pub type Screen = board | confirming_new_head
+pub type Screen = board | confirming_new_head | card(List<Text>)
 
 pub type App {
   pub readonly style: Hairstyle,
@@ -93,3 +94,5 @@ pub fn App.undo(edit self) {
 }
 
 pub fn App.start_over(edit self) { self = App.new(@style) }
+
+pub fn App.card(self) -> List<Text> { card.lines(@style.title, @work, @target) }

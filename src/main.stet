@@ -1,6 +1,7 @@
 // haircut
 //
-// A board for practicing haircut diagrams, which fills the terminal.
+// A board for practicing haircut diagrams, which fills the terminal. Quitting prints a card of the
+// steps.
 import cli
 import io
 import screen_io { ScreenIo }
@@ -52,12 +53,13 @@ fn main() -> u8 {
     return print_card(card.lines(app.style.title, app.target.goal, app.target))
   }
 
-  ending = run_on_screen(edit app) catch e {
+  // The board stays on the terminal even if the card is going to a file or a printer.
+  ending = terminal.take_over_output(() => run_on_screen(edit app)) catch e {
     return io.report(1, "haircut: can't use the terminal: {e}")
   }
 
   match ending {
-    :quit => 0
+    :quit => if app.work.steps.is_empty() { 0 } else { print_card(app.card()) }
     :interrupted => 130  // as a shell reports Ctrl-C
   }
 }

@@ -16,13 +16,22 @@ test "q quits, and the terminal is put back" {
   Stdin.after(1s, "2")
   Stdin.after(2s, "q")
   expect main() == 0 and Terminal.mode is :normal
-  expect Stdout.out.contains("Back, side view")
+  expect Stdout.out.contains("Back, side view") and not Stdout.out.contains("TEACHING CARD")
 }
 
-test "Ctrl-C isn't a success" {
+test "quitting prints the card, even into a pipe" {
   run_as_written()
-  Stdin.after(1s, "\x03")
-  expect main() == 130
+  Terminal.has_piped_output = each(false, true)
+  Stdin.after(1s, "s\r")
+  Stdin.after(2s, each("q", "cq"))
+  expect main() == 0 and Stdout.out.contains("TEACHING CARD: Blunt bob, 1 step\n")
+  expect Stdout.out.ends_with("Right top   too long by 5.8 cm\n")
+}
+
+test "Ctrl-C isn't a success, and prints no card" {
+  run_as_written()
+  Stdin.after(1s, "s\r\x03")
+  expect main() == 130 and not Stdout.out.contains("TEACHING CARD")
 }
 
 test "the terminal is put back after SIGTERM" {

@@ -24,15 +24,41 @@ const hold_keys: List<(Text, Text)> = [
 ]
 
 const other_keys: List<(Text, Text)> = [
-  ("s", "hold as suggested"),
+  ("s", "suggested cut"),
   ("u", "undo"),
   ("n", "new head"),
   ("t", "target"),
-  ("q", "quit"),
+  ("c", "card"),
+  ("q", "quit and print"),
+]
+
+const card_keys: List<(Text, Text)> = [
+  ("↑↓ PgUp PgDn", "scroll"),
+  ("c", "back"),
+  ("q", "quit and print"),
 ]
 
 // This runs again after every key, so the state changes only inside a handler.
 pub fn show(edit app: App) {
+  match app.screen {
+    :board => board(edit app)
+    :confirming_new_head => {
+      board(edit app)
+      new_head_dialog(edit app)
+    }
+    :card(lines) => if card_screen(lines) { app.screen = :board }
+  }
+}
+
+// Returns true when the trainee goes back to the board.
+fn card_screen(lines: [Text]) -> Bool {
+  ui.scroll_list("card", lines.size, row => ui.label(lines[row]))
+  key_line(card_keys)
+  if ui.is_pressed(:char('q')) { ui.quit() }
+  ui.is_pressed(:char('c')) or ui.is_pressed(:escape)
+}
+
+fn board(edit app: App) {
   ui.intercept_keys(_ => {
     app.notice.clear()
     false
@@ -46,7 +72,6 @@ pub fn show(edit app: App) {
   key_line(hold_keys)
   key_line(other_keys)
   handle_keys(edit app)
-  if app.screen is :confirming_new_head { new_head_dialog(edit app) }
 }
 
 fn new_head_dialog(edit app: App) {
@@ -114,7 +139,7 @@ table verdict_style(verdict: Verdict) -> Style {
 fn suggestion(app: App) -> Text {
   if app.target.suggest(app.work.hair) is some(step) { return "Suggested: {words.summary(step)}" }
   if Section.all.all(section => app.verdict(section) is :matches) {
-    "Every section matches the target."
+    "Every section matches the target. Press c for your card."
   } else {
     "Nothing more to cut: what doesn't match is overcut."
   }
@@ -167,6 +192,7 @@ fn handle_keys(edit app: App) {
   if ui.is_pressed(:char('s')) { app.hold_suggestion() }
   if ui.is_pressed(:char('u')) { app.undo() }
   if ui.is_pressed(:char('n')) { app.screen = :confirming_new_head }
+  if ui.is_pressed(:char('c')) { app.screen = :card(app.card()) }
   if ui.is_pressed(:char('t')) { app.next_style() }
   if ui.is_pressed(:char('q')) { ui.quit() }
 }

@@ -31,7 +31,7 @@ test "the board opens with the nape hanging, and all of it fits" {
   expect screen.contains("Nape, side view: lift 0°, line at 10.0 cm, tilt 0°")
   expect screen.contains("8 Right top")
     and screen.contains("Enter cut")
-    and screen.contains("q quit")
+    and screen.contains("q quit and print")
   expect not screen.contains("…")
 }
 
@@ -139,4 +139,36 @@ test "a new head needs a yes, and keeps the target" {
   app = app_after("ts\rny")
   expect app.work.hair == Hair.uncut() and app.work.steps.is_empty()
   expect app.style == :a_line and app.screen == :board
+}
+
+test "c shows the card, which scrolls, and leaves out a cut that was undone" {
+  keys = "s\rs\rs\ruc"
+  screen = screen_after(keys)
+  expect screen.contains("TEACHING CARD: Blunt bob, 2 steps") and screen.contains("STEP 2: Back")
+  expect screen_after(keys + page_down.repeat(3)).contains("Nape        matches")
+  expect screen_after(keys + each("c", "\x1b")).contains("Holding:")
+}
+
+test "keys on the card don't reach the hair" { expect app_after("sc\r").work.steps.is_empty() }
+
+type Choices = List<u8> where it.size <= 40
+
+test "no keys break the board at any size, and only undo or a new head brings hair back" (
+  choices: Choices,
+  columns: u8,
+  rows: u8,
+) {
+  var app = App.new(:crop), session = ui.Session.new((Int(columns), Int(rows) / 4))
+  _ = render(edit session, edit app)
+  for choice in choices {
+    before = copy app.work.hair.lengths
+    events = session.active_events()
+    event = events[choice % events.size]
+    session.send_event(event)
+    _ = render(edit session, edit app)
+    if session.has_quit() { return }
+    if event is :key(:char('u' | 'y'), _) { continue }
+    for strand, length in app.work.hair.lengths { expect length <= before[strand] }
+    expect event is :key(:enter, _) or app.work.hair.lengths == before
+  }
 }

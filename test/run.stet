@@ -1,6 +1,6 @@
 // Types into the built program, PROGRAM, on a terminal of its own, and checks what it draws.
 //
-// Keep this to starting, a key or two and quitting. Test whole screens with a ui.Session.
+// It cuts one whole style and quits. src/view.tests has the details of each screen.
 import exec
 import net
 import settings
@@ -31,7 +31,10 @@ fn main() {
   wait_for(terminal, edit screen, "Nape, side view")
   terminal.add("2v".bytes)
   wait_for(terminal, edit screen, "Back, back view")
+  terminal.add("s\r".repeat(8).bytes)
+  wait_for(terminal, edit screen, "Every section matches")
   terminal.add("q".bytes)
+  wait_for(terminal, edit screen, "Right top   matches")
 
   // Read to the end, since it can't end while the terminal's buffer is full.
   while tasks.limit_waits(10s, () => terminal.next()) is not none {}
