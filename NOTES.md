@@ -15,3 +15,21 @@
 4. A section with any hair shorter than the target is marked as overcut, and no other is.
 5. I'm never told to cut an overcut section, and a suggested cut never overcuts anything.
 6. My card lists the cuts that I made, in order, and repeating them gives the same haircut.
+
+## Other rules
+- The skull is a sphere 18 cm across, on a stand. Hair has no thickness, and the ears, face and neck
+  don't hold it up.
+- A new head has level hair to below the chin, and a fringe to the nose.
+- A held section is combed in one direction, away from its own side of the head.
+- The line has no ends, and cuts the held section at every depth. A strand is cut where it first
+  crosses the line, to the nearest millimeter, so one that grows beyond the line is missed.
+- The line's place is measured along one strand near the middle of the section, from 0.5 to 32 cm.
+  It tilts up to 75° either way.
+- Hair that points straight at the viewer can't be cut until the head is turned.
+- The side view shows the right side while a section on the right is held, and otherwise the left.
+  The fringe can't be held in the back view.
+- Choosing another section keeps the lift and the line. Changing the target keeps the hair.
+- The board warns of a cut that would overcut, but allows it. The card marks that step.
+- Suggestions are the trainer's own steps, in the trainer's order.
+- Undo isn't a cut: it brings the hair back, and takes the step off the card.
+- Nothing is saved between runs. No card is printed after Ctrl-C, or if nothing was cut.
