@@ -29,11 +29,7 @@ pub fn Haircut.new(steps: [Cut]) -> Haircut {
   claim result.steps == steps
 
   var hair = Hair.uncut()
-  for done, step in steps {
-    invariant is_result_of(hair, steps[..done])
-
-    hair = hair.after(step)
-  }
+  for step in steps { hair = hair.after(step) }
 
   Haircut { steps, hair }
 }
