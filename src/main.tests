@@ -59,3 +59,16 @@ test "--card prints the trainer's card, with no terminal" {
   Env.arguments = ["--style", "a-line", "--card"]
   expect main() == 0 and Stdout.out.starts_with("TEACHING CARD: A-line bob, 8 steps\n")
 }
+
+test "an unknown style is refused" {
+  run_as_written()
+  Env.arguments = ["--style", "mullet"]
+  expect main() == 2 and Stdout.out.is_empty()
+}
+
+test "it says so if the card can't be printed" {
+  run_as_written()
+  Env.arguments = ["--card"]
+  Stdout.lost = true
+  expect main() == 1 and Log.lines.any(line => line.contains("can't print the card"))
+}

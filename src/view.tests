@@ -172,3 +172,8 @@ test "no keys break the board at any size, and only undo or a new head brings ha
     expect event is :key(:enter, _) or app.work.hair.lengths == before
   }
 }
+
+test "v turns the head back again, and Shift moves the line further" {
+  expect app_after("vv").hold.view == :side
+  expect app_after("\x1b[1;2C").hold.length == 130 and app_after("\x1b[1;2D").hold.length == 70
+}
