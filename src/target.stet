@@ -12,10 +12,28 @@ pub type Verdict = overcut(Size) | too_long(Size) | matches
 
 pub type Target { pub readonly goal: Haircut }
 
-pub fn Target.new(steps: [Cut]) -> Target { Target { goal: Haircut.new(steps) } }
+pub fn Target.new(steps: [Cut]) -> Target {
+  claim result.goal.steps == steps
 
+  Target { goal: Haircut.new(steps) }
+}
+
+// How many millimeters too long a strand is.
+spec fn Target.error(self, hair: Hair, strand: Int) -> Int {
+  hair.lengths[strand] - @goal.hair.lengths[strand]
+}
+
+// This picks the strands that are drawn as overcut.
 pub fn Target.is_overcut(self, hair: Hair, strand: Size) -> Bool {
+  claim result == (@error(hair, strand) < 0)
+
   hair.lengths[strand] < @goal.hair.lengths[strand]
+}
+
+// The pictures agree with the verdicts: a section has a marked strand just when it's overcut.
+pub proof fn marks_agree_with_verdicts(target: Target, hair: Hair, section: Section) {
+  claim (target.judge(hair, section) is :overcut(_))
+    == any strand, root in roots { root.section == section and target.is_overcut(hair, strand) }
 }
 
 // Overcut comes first, since a section can be too short in one place and too long in another.
@@ -26,6 +44,21 @@ pub fn Target.judge(self, hair: Hair, section: Section) -> Verdict {
 
   claim (result is :matches) == every strand, root in roots {
     if root.section == section { 0 <= hair.lengths[strand] - @goal.hair.lengths[strand] <= 5 }
+  }
+
+  // The amount is that of the section's worst strand.
+  claim if result is :overcut(by) {
+    (any strand, root in roots { root.section == section and @error(hair, strand) == -by })
+      and every strand, root in roots {
+        if root.section == section { @error(hair, strand) >= -by }
+      }
+  }
+
+  claim if result is :too_long(by) {
+    (any strand, root in roots { root.section == section and @error(hair, strand) == by })
+      and every strand, root in roots {
+        if root.section == section { @error(hair, strand) <= by }
+      }
   }
 
   var shortfall = 0, excess = 0
@@ -60,6 +93,9 @@ pub fn Target.suggest(self, hair: Hair) -> Cut? {
       hair.after(cut).lengths[strand] >= min(hair.lengths[strand], @goal.hair.lengths[strand])
     }
   }
+
+  // It's one of the trainer's own steps.
+  claim if result is some(cut) { @goal.steps.has(cut) }
 
   // There's a suggestion for as long as some section is merely too long.
   claim if result is none {

@@ -16,6 +16,14 @@ test verdict_after {
   Cut { section: :back, length: 5 } => :too_long(58)
 }
 
+test "a strand is marked as soon as it's a millimeter short" {
+  length = each(76..=81)
+  (target, hair) = (Target.new([level_nape]), Hair.uncut().after(Cut { ..level_nape, length }))
+  for strand, root in roots {
+    expect target.is_overcut(hair, strand) == (root.section is :nape and length < 80)
+  }
+}
+
 test "a section that's short on one side and long on the other is overcut" {
   expect verdict_after(Cut { ..level_nape, view: :back, length: 100, tilt: 20 }) is :overcut(_)
 }
@@ -40,6 +48,13 @@ test "an overcut section is passed over, though part of it is still too long" {
   expect slanted.after(level_nape) != slanted
   expect target.suggest(slanted) == back
   expect target.suggest(slanted.after(back)) is none
+}
+
+test "on a new head, the suggestions come in the trainer's order" {
+  steps = each(Hairstyle.all).steps()
+  for at, step in steps {
+    expect Target.new(steps).suggest(Haircut.new(steps[..at]).hair) == step
+  }
 }
 
 test "a target with no steps needs nothing" { expect Target.new([]).suggest(Hair.uncut()) is none }
