@@ -74,9 +74,27 @@ pub fn Cut.line(self) -> Line? {
 
 fn Line.is_on_left(self, spot: Spot) -> Bool { @direction.cross(spot - @through) > 0.0 }
 
+// Whether a held strand is on the other side of the line from its root, half a millimeter past this
+// length.
+spec fn Cut.is_across(self, root: Root, length: Int) -> Bool {
+  line = @line() else return false
+  start = @camera().project(root.at) - line.through
+  end = @camera().project(@path(root.at).at(F64(length) + 0.5)) - line.through
+  (line.direction.cross(start) > 0.0) != (line.direction.cross(end) > 0.0)
+}
+
 // How far from its root a held strand would first cross the line, to the nearest millimeter, if it
 // were long enough.
 pub fn Cut.crossing(self, root: Root) -> Length? {
+  claim if result is some(found) {
+    @is_across(root, found) and every length in 0..found { not @is_across(root, length) }
+  }
+
+  // A strand is missed only if it wouldn't cross the line at any length that hair can have.
+  claim if result is none {
+    every length: Length { not @is_across(root, length) }
+  }
+
   line = try @line()
   camera = @camera()
   path = @path(root.at)

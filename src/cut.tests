@@ -1,4 +1,5 @@
 import vectors { vec3 }
+import ./hair { Hair }
 import ./head { roots }
 
 fn held_roots(cut: Cut) -> List<Root> { roots.filter(root => root.section == cut.section) }
@@ -67,4 +68,93 @@ test "any cut ends a strand within half a millimeter of the line" (cut: Cut) {
     offset = cut.camera().project(cut_end(cut, root)) - line.through
     expect line.direction.cross(offset).abs() < 0.501
   }
+}
+
+// The line cuts at every depth, so it's a plane. This works that out in three dimensions from the
+// rules in NOTES.md, without the cameras or `Cut.line`.
+data Blade { through: Point, normal: Point }
+
+fn blade(cut: Cut) -> Blade? {
+  rightward: Point = match (cut.view, cut.section) {
+    (:back, _) => vec3(0.0, -1.0, 0.0)
+    (:side, :right_side | :right_top) => vec3(1.0, 0.0, 0.0)
+    (:side, _) => vec3(-1.0, 0.0, 0.0)
+  }
+
+  // Hair points at the viewer when it's held level on her side of the head, or on the far side.
+  is_front_or_back = cut.section is :nape | :back | :crown | :fringe
+  if cut.lift == 90 and is_front_or_back == (cut.view is :back) { return none }
+
+  pull = drape.pull(cut.section, cut.lift)
+  angle = pull.z.atan2(pull.dot(rightward)) + F64(cut.tilt).to_radians()
+  Blade {
+    through: Path.new(cut.section.guide(), pull).at(F64(cut.length)),
+    normal: rightward * angle.cos() + vec3(0.0, 0.0, angle.sin()),
+  }
+}
+
+// Walks down each held strand of a new head. None may be left on both sides of the blade, and none
+// may be shortened unless it met the blade.
+fn expect_ends_at_blade(cut: Cut) {
+  (before, after) = (Hair.uncut(), Hair.uncut().after(cut))
+  some(plane) = blade(cut) else {
+    expect after == before
+    return
+  }
+
+  for strand, root in roots {
+    if root.section != cut.section { continue }
+    path = Path.new(root.at, drape.pull(cut.section, cut.lift))
+    kept = after.lengths[strand]
+    start = plane.normal.dot(root.at - plane.through)
+    var low = start, high = start
+    for length in 0..kept {
+      beyond = plane.normal.dot(path.at(F64(length) + 0.5) - plane.through)
+      (low, high) = (min(low, beyond), max(high, beyond))
+    }
+
+    expect low > -1e-9 or high < 1e-9
+    if kept < before.lengths[strand] {
+      beyond = plane.normal.dot(path.at(F64(kept) + 0.5) - plane.through)
+      expect min(low, beyond) < 1e-9 and max(high, beyond) > -1e-9
+    }
+  }
+}
+
+test "any cut ends every strand that crosses the line, and no other" (cut: Cut) {
+  expect_ends_at_blade(cut)
+}
+
+test "the shortest and the longest hair are cut at the line too" {
+  expect_ends_at_blade(Cut {
+    section: each(Section.all),
+    view: each(View.all),
+    lift: each(0, 75, 180),
+    length: each(5, 240),
+    tilt: each(-75, 0, 40),
+  })
+}
+
+test "the line is found as far out as it can be placed" {
+  cut = Cut { section: :crown, length: each(281, 320) }
+  expect cut.crossing(Root { section: :crown, at: Section.crown.guide() }) == cut.length
+}
+
+test "the line is in the right place for every hold that the keys can reach" {
+  (section, view) = (each(Section.all), each(View.all))
+  for lift in 0..=180 by 15 {
+    for length in 5..=320 by 5 {
+      for tilt in -75..=75 by 5 {
+        expect_line_on_blade(Cut { section, view, lift, length, tilt })
+      }
+    }
+  }
+}
+
+fn expect_line_on_blade(cut: Cut) {
+  (line, plane) = (cut.line(), blade(cut))
+  expect (line is none) == (plane is none)
+  (some(drawn), some(expected)) = (line, plane) else return
+  expect (drawn.through - cut.camera().project(expected.through)).length() < 1e-9
+  expect drawn.direction.cross(cut.camera().project(expected.normal)).abs().is_near(1.0, 1e-9)
 }
