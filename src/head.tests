@@ -28,3 +28,22 @@ test "the two sides of the head match" {
 test "no hair grows on the face" {
   expect not roots.any(root => root.at.x > 50.0 and root.at.z < 40.0)
 }
+
+// The partings, by distances and not by the angles that the code uses.
+fn section_of(at: Point) -> Section {
+  is_on_top = at.z > 55.0
+  if at.x > 1.5 * at.y.abs() { return :fringe }
+  if -at.x > 0.4 * at.y.abs() {
+    return if is_on_top { :crown } else if at.z > -15.0 { :back } else { :nape }
+  }
+
+  if at.y > 0.0 {
+    if is_on_top { :left_top } else { :left_side }
+  } else {
+    if is_on_top { :right_top } else { :right_side }
+  }
+}
+
+test "each strand is in the section where it grows" {
+  for root in roots { expect root.section == section_of(root.at) }
+}
