@@ -1,6 +1,7 @@
 // The state of the board, and what the trainee can do to it. This knows nothing about the screen.
 import ./card
 import ./cut { Cut, max_length, max_tilt }
+import ./hair { Hair }
 import ./haircut { Haircut }
 import ./hairstyle { Hairstyle }
 import ./head { Section }
@@ -26,7 +27,17 @@ pub type App {
   // The head hides the fringe in the back view.
   claim not (@hold.section is :fringe and @hold.view is :back)
 
+  // The hair is judged against the style that's named.
+  claim @target.goal.steps == @style.steps()
+
+  // Lifting hair, dropping it or changing the target leaves the haircut as it is.
+  claim every method except [snip, undo, start_over] {
+    @work.hair == old @work.hair and @work.steps == old @work.steps
+  }
+
 pub fn App.new(style: Hairstyle) -> App {
+  claim result.style == style and result.work.steps.is_empty()
+
   App { style, target: Target.new(style.steps()), work: Haircut.new([]) }
 }
 
@@ -47,6 +58,9 @@ fn in_sight(cut: Cut) -> Cut {
 
 // This only sets the cut up. The trainee looks at it, and makes it herself.
 pub fn App.hold_suggestion(edit self) {
+  // Turning the head would make it a different cut, which might overcut.
+  claim @hold == (@target.suggest(@work.hair) else old @hold)
+
   if @target.suggest(@work.hair) is some(step) { @hold = in_sight(step) }
 }
 
@@ -80,12 +94,15 @@ pub fn App.tilt_line(edit self, steps: Int) {
 
 pub fn App.snip(edit self) {
   claim @work.hair == (old @work.hair).after(old @hold)
+  claim @work.steps == old @work.steps + if @work.hair == old @work.hair { [] } else { [old @hold] }
 
   if not @work.add(@hold) { @notice = "The scissors missed: no hair crosses the line." }
 }
 
 // The cut that's taken back is held again, so that it can be corrected.
 pub fn App.undo(edit self) {
+  claim @work.steps == (old @work.steps)[..max(old @work.steps.size - 1, 0)]
+
   if @work.undo() is some(step) {
     @hold = in_sight(step)
   } else {
@@ -93,6 +110,10 @@ pub fn App.undo(edit self) {
   }
 }
 
-pub fn App.start_over(edit self) { self = App.new(@style) }
+pub fn App.start_over(edit self) {
+  claim @work.hair == Hair.uncut() and @work.steps.is_empty() and @style == old @style
+
+  self = App.new(@style)
+}
 
 pub fn App.card(self) -> List<Text> { card.lines(@style.title, @work, @target) }

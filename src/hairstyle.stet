@@ -13,6 +13,9 @@ pub table Hairstyle | title: Str {
 pub fn Hairstyle.next(self) -> Hairstyle { Hairstyle.all[(Int(self) + 1) % Hairstyle.all.size] }
 
 pub fn Hairstyle.steps(self) -> List<Cut> {
+  // The board can't hold the fringe in the back view.
+  claim every step in result { not (step.section is :fringe and step.view is :back) }
+
   match self {
     :bob => bob
     :a_line => a_line
