@@ -1,3 +1,8 @@
+import ./drawing { Feature, expect_picture }
+import ./haircut { Haircut }
+import ./hairstyle { Hairstyle }
+import ./practice { FewCuts, attempt }
+
 // Nothing that these tests cut is shorter than this.
 const bald = Target.new(Section.all.map(section => Cut { section, lift: 75, length: 5 }))
 
@@ -95,4 +100,66 @@ test "overcut hair is marked only once the cut is made" {
 test "any cut can be drawn at any size" (cut: Cut, columns: u8, rows: u8) {
   expect held(Hair.uncut(), bald, cut, columns, rows).rows == rows
   expect fallen(Hair.uncut(), bald, cut.camera(), columns, rows, pending: cut).columns == columns
+}
+
+const bob = Target.new(Hairstyle.bob.steps())
+
+fn head_features(camera: Camera) -> List<Feature> {
+  portrait.outline(camera).map(line => Feature.line(:head, line))
+}
+
+// Part of a strand, traced a millimeter at a time.
+fn stretch(camera: Camera, path: Path, from: Int, to: Int, ink: Ink) -> List<Feature> {
+  if from == to { return [] }
+  [:line(ink, List.filled_by(to - from + 1, at => camera.project(path.at(F64(from + at)))))]
+}
+
+fn expect_fallen(hair: Hair, target: Target, camera: Camera, pending: Cut?, size: (Size, Size)) {
+  var features = head_features(camera)
+  left = if pending is some(cut) { hair.after(cut) } else { hair }
+  for strand, root in roots {
+    if not camera.sees(root.at) { continue }
+    path = Path.hanging(root.at)
+    (length, kept) = (hair.lengths[strand], left.lengths[strand])
+    end = camera.project(path.at(F64(kept)))
+    features.append(stretch(camera, path, kept, length, :offcut))
+    if length < target.goal.hair.lengths[strand] {
+      features.append(stretch(camera, path, 0, kept, :overcut) + [:symbol(:overcut, '×', end)])
+    } else if kept < length {
+      features.append(stretch(camera, path, 0, kept, :held) + [:line(:held_end, [end])])
+    } else {
+      features.append(stretch(camera, path, 0, kept, :hair) + [:line(:hair_end, [end])])
+    }
+  }
+
+  (columns, rows) = size
+  frame = fallen(hair, target, camera, columns, rows, pending)
+  expect_picture(frame, Sketch.new(columns, rows, hanging_bounds), features)
+}
+
+// The size of a picture on the card, and one where a dot is about a millimeter.
+const small: (Size, Size) = (26, 16)
+const large: (Size, Size) = (120, 64)
+
+test "hanging strands are drawn from root to end, and just the short ones are marked" {
+  hair = Haircut.new(attempt).hair
+  expect_fallen(hair, bob, each(Camera.all), none, each(small, large))
+}
+
+test "a pending cut shows what would be left of each strand, and what would come off" {
+  cut = each(
+    Cut { section: :crown, lift: 180, length: 60 },
+    Cut { section: :left_side, length: 120, tilt: -30 },
+    Cut { section: :right_side, length: 156 },
+  )
+  expect_fallen(Haircut.new(attempt).hair, bob, cut.camera(), cut, large)
+}
+
+test "any haircut is drawn as it hangs" (
+  style: Hairstyle,
+  cuts: FewCuts,
+  camera: Camera,
+  pending: Cut?,
+) {
+  expect_fallen(Haircut.new(cuts).hair, Target.new(style.steps()), camera, pending, (60, 32))
 }

@@ -39,7 +39,7 @@ fn mirrored(lines: [List<Spot>]) -> List<List<Spot>> {
   lines.map(line => line.map(spot => vec2(-spot.x, spot.y)))
 }
 
-fn outline(camera: Camera) -> List<List<Spot>> {
+pub fn outline(camera: Camera) -> List<List<Spot>> {
   match camera {
     :left => mirrored(profile)
     :back => half_back + mirrored(half_back)

@@ -27,7 +27,7 @@ type Cell = blank | dots(Ink, u8) | symbol(Ink, Char)
 pub type Sketch {
   columns: Size,
   rows: Size,
-  center: Spot,
+  pub readonly center: Spot,
   pub readonly millimeters_per_dot: F64,
   cells: List<Cell>,
 } where cells.size == columns * rows

@@ -1,4 +1,5 @@
 import ./hairstyle { Hairstyle }
+import ./practice { FewCuts }
 
 const level_nape = Cut { section: :nape, length: 80 }
 
@@ -58,8 +59,6 @@ test "on a new head, the suggestions come in the trainer's order" {
 }
 
 test "a target with no steps needs nothing" { expect Target.new([]).suggest(Hair.uncut()) is none }
-
-type FewCuts = List<Cut> where it.size <= 6
 
 test "following the suggestions finishes every section that wasn't overcut" (
   style: Hairstyle,
