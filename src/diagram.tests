@@ -1,3 +1,4 @@
+import ./cut { View }
 import ./drawing { Feature, expect_picture }
 import ./haircut { Haircut }
 import ./hairstyle { Hairstyle }
@@ -162,4 +163,80 @@ test "any haircut is drawn as it hangs" (
   pending: Cut?,
 ) {
   expect_fallen(Haircut.new(cuts).hair, Target.new(style.steps()), camera, pending, (60, 32))
+}
+
+// The head, each held strand, and a line that's long enough to cross all of them.
+fn step_features(hair: Hair, cut: Cut) -> List<Feature> {
+  (camera, left) = (cut.camera(), hair.after(cut))
+  var features = head_features(camera)
+  for strand, root in roots {
+    if root.section != cut.section { continue }
+    (path, kept) = (cut.path(root.at), left.lengths[strand])
+    features.append(stretch(camera, path, 0, kept, :held))
+    features.append(stretch(camera, path, kept, hair.lengths[strand], :offcut))
+    if kept < hair.lengths[strand] and cut.line() is some(line) {
+      along = line.direction.dot(camera.project(path.at(F64(kept))) - line.through)
+      features.push(:line(:scissors, [line.through, line.through + line.direction * along]))
+    }
+  }
+
+  if cut.line() is some(line) {
+    features.push(:line(:scissors, [line.through]))
+    features.push(
+      :leeway(:scissors, [-999.0, 999.0].map(far => line.through + line.direction * far))
+    )
+  }
+
+  features
+}
+
+// What the board adds to a step: the other sections' numbers, and how this one meets the target.
+fn guidance_features(hair: Hair, target: Target, cut: Cut) -> List<Feature> {
+  camera = cut.camera()
+  var features = List<Feature>(), goals = List<Feature>(), errors = List<Int>()
+  for section in Section.all {
+    if section != cut.section and camera.sees(section.guide()) {
+      features.push(:symbol(:head, section.digit(), camera.project(section.guide())))
+    }
+  }
+
+  for strand, root in roots {
+    if root.section != cut.section { continue }
+    (path, length, goal) =
+      (cut.path(root.at), hair.lengths[strand], target.goal.hair.lengths[strand])
+    if length < goal { features.append(stretch(camera, path, 0, length, :overcut)) }
+    goals.push(:line(:goal, [camera.project(path.at(F64(goal)))]))
+    errors.push(length - goal)
+  }
+
+  // The dots are an invitation to cut, so an overcut section has none.
+  if errors.all(error => error >= 0) and errors.any(error => error > 5) { features.append(goals) }
+  features
+}
+
+fn expect_held(hair: Hair, target: Target, cut: Cut, size: (Size, Size)) {
+  (columns, rows) = size
+  (scale, features) = (sketch_step(hair, cut, columns, rows), step_features(hair, cut))
+  expect_picture(step(hair, cut, columns, rows), scale, features)
+  expect_picture(
+    held(hair, target, cut, columns, rows),
+    scale,
+    features + guidance_features(hair, target, cut),
+  )
+}
+
+test "held strands are drawn whole, at the length that they have when hanging" {
+  cut = Cut {
+    section: each(Section.all),
+    view: each(View.all),
+    lift: each(0, 105, 180),
+    length: 60,
+    tilt: 20,
+  }
+
+  expect_held(Haircut.new(attempt).hair, bob, cut, each(small, large))
+}
+
+test "any held section is drawn as it's held" (style: Hairstyle, cuts: FewCuts, cut: Cut) {
+  expect_held(Haircut.new(cuts).hair, Target.new(style.steps()), cut, (60, 32))
 }

@@ -44,3 +44,8 @@ test "a sketch can have no room" {
   sketch.stroke(arc(vec2(0.0, 0.0), vec2(9.0, 9.0), 0, 360), :head)
   expect sketch.frame().text().is_blank() == sketch.cells.is_empty()
 }
+
+test "the colors are the ones that README.md explains" {
+  expect Ink.overcut.style.color == :red and Ink.goal.style.color == :green
+  expect Ink.scissors.style.color == :magenta and Ink.held.style.color == :cyan
+}
