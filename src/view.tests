@@ -1,7 +1,10 @@
 // A Session runs the view with no terminal.
 import ./cut { Cut }
+import ./drawing { Glyph, glyphs }
 import ./hair { Hair }
+import ./haircut { Haircut }
 import ./hairstyle { Hairstyle }
+import ./head { roots }
 
 const up = "\x1b[A"
 const down = "\x1b[B"
@@ -11,9 +14,11 @@ const page_up = "\x1b[5~"
 const page_down = "\x1b[6~"
 const shift_tab = "\x1b[Z"
 
-fn render(edit session: ui.Session, edit app: App) -> Text {
-  session.render((edit provider) => with ui.View = edit provider { show(edit app) }).text()
+fn draw(edit session: ui.Session, edit app: App) -> tui.Frame {
+  session.render((edit provider) => with ui.View = edit provider { show(edit app) })
 }
+
+fn render(edit session: ui.Session, edit app: App) -> Text { draw(edit session, edit app).text() }
 
 // The state and the screen after these keys are typed on a standard terminal.
 fn typed(keys: Str) -> (App, Text) {
@@ -176,4 +181,131 @@ test "no keys break the board at any size, and only undo or a new head brings ha
 test "v turns the head back again, and Shift moves the line further" {
   expect app_after("vv").hold.view == :side
   expect app_after("\x1b[1;2C").hold.length == 130 and app_after("\x1b[1;2D").hold.length == 70
+}
+
+test "choosing another section keeps the lift and the line" {
+  expect app_after("v{up}{left},{each("3", "\t\t")}").hold
+    == Cut { section: :crown, view: :back, lift: 15, length: 95, tilt: 5 }
+}
+
+// What's inside each of the boxes along the top of the screen.
+fn panels(frame: tui.Frame) -> List<List<List<Glyph>>> {
+  screen = glyphs(frame)
+  bottom = screen.find_where(row => row[0].char is '╰' | '└') else panic("there are no boxes")
+  var found = List<List<List<Glyph>>>(), start = 0
+  for column, glyph in screen[bottom] {
+    if glyph.char is '╰' | '└' { start = column + 1 }
+    if glyph.char is '╯' | '┘' {
+      found.push(screen[1..bottom].map(row => copy row[start..column]))
+    }
+  }
+
+  found
+}
+
+fn expect_pictures(frame: tui.Frame, app: App) {
+  (hair, hold, goal) = (app.work.hair, app.hold, Haircut.new(app.style.steps()).hair)
+  [held, falling, aim] = panels(frame) else panic("there aren't three pictures")
+  expect frame.text().contains("Target: {app.style.title}")
+  expect held == glyphs(diagram.held(hair, app.target, hold, held[0].size, held.size))
+  expect falling
+    == glyphs(diagram.fallen(hair, app.target, hold.camera(), falling[0].size, falling.size, hold))
+  expect aim == glyphs(diagram.fallen(goal, app.target, hold.camera(), aim[0].size, aim.size))
+}
+
+// The least and the most that a section's strands are too long by.
+fn error_range(hair: Hair, style: Hairstyle, section: Section) -> (Int, Int) {
+  goal = Haircut.new(style.steps()).hair
+  var errors = List<Int>()
+  for strand, root in roots {
+    if root.section == section { errors.push(hair.lengths[strand] - goal.lengths[strand]) }
+  }
+
+  (errors.min() else panic("no hair"), errors.max() else panic("no hair"))
+}
+
+fn in_centimeters(millimeters: Int) -> Text { "{(F64(millimeters) / 10.0).to_fixed(1)} cm" }
+
+fn described(cut: Cut) -> Text {
+  tilt = if cut.tilt > 0 { "+{cut.tilt}" } else { "{cut.tilt}" }
+  "{cut.section.title}, {cut.view.name} view: lift {cut.lift}°, line at {in_centimeters(cut.length)}, tilt {tilt}°"
+}
+
+// The verdicts are worked out here from the strands, and not by `judge`.
+fn expect_words(frame: tui.Frame, app: App) {
+  screen = frame.text().words().list().join(" ")
+  var unfinished = List<Section>(), overcut = List<Section>()
+  for section in Section.all {
+    (least, most) = error_range(app.work.hair, app.style, section)
+    if least < 0 { overcut.push(section) } else if most > 5 { unfinished.push(section) }
+    verdict = if least < 0 { "OVERCUT" } else if most > 5 { "+{in_centimeters(most)}" } else { "✓" }
+    expect screen.contains("{Int(section) + 1} {section.title} {verdict} ")
+  }
+
+  section = app.hold.section
+  highlighted = frame.runs().flat_map(runs => runs.filter(run => run.style.reverse))
+  expect highlighted.map(run => run.text) == ["{Int(section) + 1} {section.title}"]
+  expect screen.contains("Holding: {described(app.hold)}")
+
+  expect screen.contains("Every section matches") == (unfinished.is_empty() and overcut.is_empty())
+  expect screen.contains("Suggested:") == not unfinished.is_empty()
+  if app.target.suggest(app.work.hair) is some(step) {
+    expect screen.contains("Suggested: {described(step)}") and unfinished.has(step.section)
+  }
+
+  // A notice takes the place of any warning.
+  if not app.notice.is_empty() { return }
+  (least, _) = error_range(app.work.hair.after(app.hold), app.style, section)
+  expect screen.contains("Cut no more here.") == overcut.has(section)
+  expect screen.contains("Careful") == (least < 0 and not overcut.has(section))
+  if least < 0 and not overcut.has(section) {
+    expect screen.contains("leave hair {in_centimeters(-least)} shorter")
+  }
+}
+
+// Types each of these in turn, and checks the whole board after each.
+fn expect_true_boards(style: Hairstyle, size: (Int, Int), moves: [Text]) {
+  var app = App.new(style), session = ui.Session.new(size)
+  for keys in moves {
+    session.send_keys(keys)
+    frame = draw(edit session, edit app)
+    expect_pictures(frame, app)
+    expect_words(frame, app)
+  }
+}
+
+test "the board is true at each step of a lesson with one section overcut" {
+  (style, mistake) = (each(Hairstyle.bob, Hairstyle.crop), each(0..8))
+  var moves: List<Text> = [""]
+  for at in 0..8 {
+    moves.extend(if at == mistake { ["s{left}", "\r"] } else { ["s", "\r"] })
+  }
+
+  expect_true_boards(style, (80, 24), moves + ["s", "u", "t"])
+}
+
+// Some of these are several keys, so that a short list of them gets somewhere.
+table Move     | keys: Text {
+  cut          | "\r"
+  follow       | "s\r"
+  suggested    | "s"
+  next_section | "\t"
+  right_side   | "7"
+  turn         | "v"
+  raise        | "\x1b[A\x1b[A\x1b[A"
+  lower        | "\x1b[B"
+  shorter      | "\x1b[D"
+  longer       | "\x1b[6~"
+  tilt         | ",,,"
+  tilt_back    | "."
+  undo         | "u"
+  next_style   | "t"
+  new_head     | "ny"
+}
+
+type Moves = List<Move> where it.size <= 24
+
+test "the board is true after any keys" (style: Hairstyle, is_large: Bool, moves: Moves) {
+  size = if is_large { (131, 41) } else { (80, 24) }
+  expect_true_boards(style, size, moves.map(move => move.keys))
 }
