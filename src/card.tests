@@ -1,4 +1,7 @@
+import ./drawing { glyphs }
 import ./hairstyle { Hairstyle }
+import ./head { roots }
+import ./practice { FewCuts, attempt }
 
 const bob = Target.new(Hairstyle.bob.steps())
 
@@ -57,4 +60,70 @@ test "a trainer's card fits the page, and has no mistakes" {
 test "a card with no steps still shows the hair" {
   expect written_steps(card_for([])).is_empty()
   expect card_for([]).any(line => line.contains("From the back"))
+}
+
+// Whether a picture's top left corner is at this row and column of the card.
+fn has_picture(card: [Text], top: Size, left: Size, picture: Frame) -> Bool {
+  for row, expected in glyphs(picture) {
+    printed = card[top + row].pad_end(left + picture.columns).char_list()
+    if printed[left..left + picture.columns] != expected.map(glyph => glyph.char) { return false }
+  }
+
+  true
+}
+
+fn row_with(card: [Text], text: Str) -> Size {
+  card.find_where(line => line.contains(text)) else panic("the card doesn't say {text}")
+}
+
+fn expect_true_card(steps: [Cut], target: Target) {
+  work = Haircut.new(steps)
+  card = lines("Style", work, target)
+  for at, step in steps {
+    top = row_with(card, "STEP {at + 1}:") - 1
+    so_far = Haircut.new(steps[..at + 1]).hair
+    expect has_picture(card, top, 0, diagram.step(so_far, step, step_columns, step_rows))
+
+    // Whoever copies this step, it's marked if it would leave her with hair that's too short.
+    shortfall = most_lacking(Haircut.new([step]).hair, target, step.section)
+    warnings = card[top..top + step_rows].filter(line => line.contains("Don't copy"))
+    expect warnings.size == if shortfall > 0 { 1 } else { 0 }
+    expect warnings.all(line => line.ends_with("by {words.centimeters(shortfall)}."))
+  }
+
+  top = row_with(card, "From the back")
+  for at, camera in [Camera.left, :back, :right] {
+    picture = diagram.fallen(work.hair, target, camera, result_columns, result_rows)
+    expect has_picture(card, top + 1, at * result_columns, picture)
+  }
+
+  expect card[top].words().list().join(" ")
+    == "From the left side From the back From the right side"
+  for at, line in card.last_items(8) {
+    section = Section.all[at]
+    expect line.starts_with(section.title)
+      and line.ends_with(words.verdict(target.judge(work.hair, section)))
+    expect line.contains("overcut") == (most_lacking(work.hair, target, section) > 0)
+  }
+}
+
+// How much too short a section's worst strand is, or 0 if none is.
+fn most_lacking(hair: Hair, target: Target, section: Section) -> Size {
+  var most = 0
+  for strand, root in roots {
+    if root.section == section {
+      most = max(most, target.goal.hair.lengths[strand] - hair.lengths[strand])
+    }
+  }
+
+  most
+}
+
+test "each step has its own diagram, and the result is her own hair" {
+  // The last line misses some of the hair, which has to be drawn as the earlier steps left it.
+  expect_true_card(attempt + [Cut { section: :back, length: 200, tilt: 60 }], bob)
+}
+
+test "any card has the right pictures and marks" (style: Hairstyle, steps: FewCuts) {
+  expect_true_card(steps, Target.new(style.steps()))
 }
