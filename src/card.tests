@@ -2,6 +2,7 @@ import ./drawing { glyphs }
 import ./hairstyle { Hairstyle }
 import ./head { roots }
 import ./practice { FewCuts, attempt }
+import ./pupil
 
 const bob = Target.new(Hairstyle.bob.steps())
 
@@ -126,4 +127,29 @@ test "each step has its own diagram, and the result is her own hair" {
 
 test "any card has the right pictures and marks" (style: Hairstyle, steps: FewCuts) {
   expect_true_card(steps, Target.new(style.steps()))
+}
+
+test "following a card's words on a new head gives the same haircut" (cuts: FewCuts) {
+  var work = Haircut.new([])
+  for cut in cuts { _ = work.add(cut) }
+
+  told = pupil.cuts_on(lines("Bob", work, bob).join("\n"))
+  var hair = Hair.uncut()
+  for cut in told { hair = hair.after(cut) }
+
+  expect told == work.steps and hair == work.hair
+}
+
+test "every lift, length and tilt that the keys can reach is read back from a long card" {
+  steps = List.filled_by(128, at => Cut {
+    section: Section.all[at % 8],
+    view: if at % 3 == 0 { :back } else { :side },
+    lift: at % 13 * 15,
+    length: at % 64 * 5 + 5,
+    tilt: at % 31 * 5 - 75,
+  })
+
+  card = card_for(steps)
+  expect pupil.cuts_on(card.join("\n")) == steps
+  expect card.all(line => line.char_count() <= 78)
 }

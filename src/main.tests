@@ -2,6 +2,10 @@
 import sockets { FakeSignals }
 import system { FakeEnv, FakeLog, FakeStdin, FakeStdout }
 import unix { FakeTerminal }
+import ./cut { Cut }
+import ./haircut { Haircut }
+import ./pupil
+import ./target { Target }
 
 with Env = FakeEnv.new(),
   Log = FakeLog.new(),
@@ -71,4 +75,37 @@ test "it says so if the card can't be printed" {
   Env.arguments = ["--card"]
   Stdout.lost = true
   expect main() == 1 and Log.lines.any(line => line.contains("can't print the card"))
+}
+
+test "the card that's printed has the cuts that she made and kept, and no others" {
+  run_as_written()
+  (up, left) = ("\x1b[A", "\x1b[D")
+  keys = [
+    "2{up.repeat(6)}\r",
+    "\r",  // This misses.
+    "7v..{left}\r",
+    "3{up}\ru",  // This is undone.
+    "4{up.repeat(5)},,,,,\r",
+    "t",
+  ]
+  Stdin.after(1s, keys.join("") + "q")
+  expect main() == 0
+
+  made = [
+    Cut { section: :back, lift: 90, length: 100 },
+    Cut { section: :right_side, view: :back, lift: 90, length: 95, tilt: -10 },
+    Cut { section: :fringe, lift: 180, length: 95, tilt: 15 },
+  ]
+  printed = Stdout.out.utf8_lossy()
+  expect pupil.cuts_on(printed) == made
+
+  expected = card.lines("A-line bob", Haircut.new(made), Target.new(Hairstyle.a_line.steps()))
+  expect printed.ends_with(expected.join("\n") + "\n")
+}
+
+test "following a trainer's printed card gives her style" {
+  run_as_written()
+  style = each(Hairstyle.all)
+  Env.arguments = ["--card", "--style", style.name.replace("_", "-")]
+  expect main() == 0 and pupil.cuts_on(Stdout.out.utf8_lossy()) == style.steps()
 }
