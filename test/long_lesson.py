@@ -1,5 +1,6 @@
 #!/usr/bin/env python3
 # Shaves the head half a centimeter at a time on a large terminal, with the card going to a file.
+# Then follows that card's words in a second run, which has to print the same card.
 import fcntl
 import os
 import pty
@@ -9,14 +10,11 @@ import subprocess
 import termios
 import threading
 
-UP, LEFT, PAGE_DOWN = "\x1b[A", "\x1b[D", "\x1b[6~"
-
-keyboard, terminal = pty.openpty()
-fcntl.ioctl(terminal, termios.TIOCSWINSZ, struct.pack("HHHH", 60, 200, 0, 0))
-is_drawn = threading.Event()
+UP, DOWN, RIGHT, LEFT, PAGE_DOWN = "\x1b[A", "\x1b[B", "\x1b[C", "\x1b[D", "\x1b[6~"
+SECTIONS = ["Nape", "Back", "Crown", "Fringe", "Left side", "Left top", "Right side", "Right top"]
 
 
-def watch_screen():
+def watch_screen(keyboard, is_drawn):
     try:
         while chunk := os.read(keyboard, 1 << 16):
             if b"Holding" in chunk:
@@ -25,30 +23,57 @@ def watch_screen():
         pass
 
 
-with open("card.txt", "wb") as card:
-    program = subprocess.Popen(
-        [os.environ["PROGRAM"]],
-        stdin=terminal,
-        stdout=card,
-        stderr=terminal,
-        start_new_session=True,
-        preexec_fn=lambda: fcntl.ioctl(0, termios.TIOCSCTTY, 0),
-    )
+def card_after(keys, rows, columns):
+    keyboard, terminal = pty.openpty()
+    fcntl.ioctl(terminal, termios.TIOCSWINSZ, struct.pack("HHHH", rows, columns, 0, 0))
+    is_drawn = threading.Event()
 
-try:
-    threading.Thread(target=watch_screen, daemon=True).start()
-    assert is_drawn.wait(20), "the board wasn't drawn on the terminal"
+    with open("card.txt", "wb") as card:
+        program = subprocess.Popen(
+            [os.environ["PROGRAM"]],
+            stdin=terminal,
+            stdout=card,
+            stderr=terminal,
+            start_new_session=True,
+            preexec_fn=lambda: fcntl.ioctl(0, termios.TIOCSCTTY, 0),
+        )
 
-    keys = UP * 3 + "".join(digit + PAGE_DOWN * 11 + ("\r" + LEFT) * 64 for digit in "12345678")
-    with open(os.dup(keyboard), "w") as typing:
-        typing.write(keys + "uccq")
-    assert program.wait(50) == 0
-finally:
-    program.kill()
+    try:
+        threading.Thread(target=watch_screen, args=(keyboard, is_drawn), daemon=True).start()
+        assert is_drawn.wait(20), "the board wasn't drawn on the terminal"
 
-with open("card.txt", encoding="utf-8") as card:
-    text = card.read()
+        with open(os.dup(keyboard), "w") as typing:
+            typing.write(keys)
+        assert program.wait(50) == 0
+    finally:
+        program.kill()
+
+    with open("card.txt", encoding="utf-8") as card:
+        return card.read()
+
+
+def presses(count, more, less):
+    return (more if count > 0 else less) * abs(count)
+
+
+# The keys that make a card's cuts. This lesson has only square lines, seen from the side.
+def keys_to_follow(card):
+    step = r"STEP \d+: (.+)\n.* side\.\n.*Lift it to (\d+)°\.\n.*Cut at ([\d.]+) cm,\n.*square to"
+    keys, held_lift, held_length = "", 0, 100
+    for section, degrees, centimeters in re.findall(step, card):
+        lift, length = int(degrees), round(float(centimeters) * 10)
+        keys += str(SECTIONS.index(section) + 1)
+        keys += presses((lift - held_lift) // 15, UP, DOWN)
+        keys += presses((length - held_length) // 5, RIGHT, LEFT) + "\r"
+        held_lift, held_length = lift, length
+    return keys
+
+
+shave = UP * 3 + "".join(digit + PAGE_DOWN * 11 + ("\r" + LEFT) * 64 for digit in "12345678")
+text = card_after(shave + "uccq", 60, 200)
 
 steps = int(re.match(r"TEACHING CARD: Blunt bob, (\d+) steps\n", text)[1])
 assert steps > 300 and text.count("STEP ") == steps, steps
 assert text.count("overcut by") == 8 and "\x1b" not in text
+
+assert card_after(keys_to_follow(text) + "q", 24, 80) == text, "following the card gave another"
