@@ -102,6 +102,11 @@ test "s holds the suggested cut, and doesn't make it" {
   expect app.work.hair == Hair.uncut()
 }
 
+test "s does nothing once there's no suggestion" {
+  keys = "s{left}\r" + "s\r".repeat(7) + "3"
+  expect app_after(keys + "s").hold == app_after(keys).hold
+}
+
 test "the suggestions lead to each style" {
   style = each(Hairstyle.all)
   (app, screen) = typed("t".repeat(Int(style)) + "s\r".repeat(style.steps().size))
