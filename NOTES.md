@@ -30,6 +30,7 @@
   The fringe can't be held in the back view.
 - Choosing another section keeps the lift and the line. Changing the target keeps the hair.
 - The board warns of a cut that would overcut, but allows it. The card marks that step.
+- The card judges every step against the target that's chosen when it's shown or printed.
 - Suggestions are the trainer's own steps, in the trainer's order.
 - Undo isn't a cut: it brings the hair back, and takes the step off the card.
 - Nothing is saved between runs. No card is printed after Ctrl-C, or if nothing was cut.

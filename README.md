@@ -31,23 +31,44 @@ Enter until every section has a ✓.
 
 The pictures are the held section, your hair as it falls, and the target. The magenta line is the
 scissors. Cyan hair is being cut, and gray would come off. Green dots are where the target's strands
-end. Overcut strands are red, and end in ×. `+3.0 cm` beside a section is the most that any of its
-strands is too long by.
+end. Overcut strands are red, and end in × where they hang. `+3.0 cm` beside a section is the most
+that any of its strands is too long by.
 
 ## What's proved
 - A cut never lengthens a strand, and changes none outside the held section. A held strand is
-  shortened to the point where the line was found to cross it. Finding that point is only tested.
+  shortened to the first millimeter at which it's across the line, however far out that is, and is
+  otherwise left alone. Where the line and the strand lie is only tested.
+- Of the board's actions, only a cut, an undo and a new head change the hair or its steps. A cut
+  makes the one that's held. Which key does which is only tested.
 - A section is judged overcut exactly when one of its strands is shorter than the target's. It
-  matches exactly when none is shorter, and none is more than 5 mm longer.
-- A suggested cut is never in an overcut section, always takes something off, and takes no hair that
-  the target needs. There's a suggestion whenever some section is too long and isn't overcut.
+  matches exactly when none is shorter, and none is more than 5 mm longer. The amount in a verdict
+  is that of the worst strand, and the target is always that of the chosen style.
+- The strands that count as overcut are exactly those shorter than the target's, so a section has
+  one just when it's judged overcut. Drawing the marks and showing the verdicts are only tested.
+- A suggested cut is one of the trainer's steps. It's never in an overcut section, always takes
+  something off, and takes no hair that the target needs. There's a suggestion whenever some section
+  is too long and isn't overcut. Holding it sets up exactly that cut. The order of the suggestions
+  and their wording are only tested.
 - A haircut's steps gain each cut that took hair off, and undo removes the last. Repeating them on a
-  new head gives the same hair.
+  new head gives the same hair. Putting them on the card is only tested.
+
+These cover the calls that finish. Nothing proves that the program can't panic.
 
 ## What's only tested
-- The geometry. Every strand is measured at each of the 13 lifts, to see that it keeps its length and
-  stays outside the skull. Which section a strand grows in is tested too.
-- The styles' shapes, the keys, the pictures, the amounts shown, and the wording and printing of the
-  card.
+- **The geometry.** At each of the 13 lifts, every strand is measured to see that it keeps its
+  length, is taut and stays outside the skull. The line is compared with a separate calculation for
+  every hold that the keys can reach. For chosen and generated cuts, each held strand is followed
+  to see that it ends at the line or never meets it. Each strand's section is tested too.
+- **The pictures.** For chosen and generated haircuts, they're read back from their braille, and
+  compared with the strands, the line and the marks to within one dot. A strand that's hidden
+  behind others can't be checked that way.
+- **The board.** After set lessons and generated keys, its three pictures, verdicts, suggestion and
+  warning are compared with the hair.
+- **The card.** Its words are read back and the cuts made on a new head, including through the
+  built program for a card of over 300 steps. Its diagrams and overcut marks are compared with its
+  steps, and its result pictures with the hair.
+- The styles' shapes, the keys, the options and the handling of the terminal.
 
-Ranges and indexes that the compiler couldn't prove safe are checked at run time.
+## What's checked at run time
+Ranges and indexes that the compiler couldn't prove safe, and a few assumptions of the geometry and
+the drawing, such as that no hair is pulled straight into the skull.
