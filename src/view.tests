@@ -136,6 +136,12 @@ test "there's a warning before an overcut, and no suggestion there after it" {
   expect screen_after(overcut + "s\r".repeat(7)).contains("Nothing more to cut")
 }
 
+test "the warning before an overcut stays up after a key that does nothing" {
+  screen = screen_after("4{left}{left}v")
+  expect screen.contains("The fringe can't be seen from the back.")
+  expect screen.contains("this cut would leave hair 0.5 cm shorter")
+}
+
 test "u takes back an overcut, and holds that cut again" {
   (app, screen) = typed("s\rs{left}\r5u")
   expect app.work.hair == app_after("s\r").work.hair and not screen.contains("OVERCUT")
