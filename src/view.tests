@@ -264,8 +264,10 @@ fn expect_words(frame: tui.Frame, app: App) {
     expect screen.contains("Suggested: {described(step)}") and unfinished.has(step.section)
   }
 
-  // A notice takes the place of any warning.
-  if not app.notice.is_empty() { return }
+  // The warning depends only on the hair and the hold, whatever else the board has to say.
+  expect screen.contains(app.notice)
+  expect screen.contains("points straight at you")
+    == (app.hold.line() is none and not overcut.has(section))
   (least, _) = error_range(app.work.hair.after(app.hold), app.style, section)
   expect screen.contains("Cut no more here.") == overcut.has(section)
   expect screen.contains("Careful") == (least < 0 and not overcut.has(section))
@@ -301,6 +303,7 @@ table Move     | keys: Text {
   follow       | "s\r"
   suggested    | "s"
   next_section | "\t"
+  fringe       | "4"
   right_side   | "7"
   turn         | "v"
   raise        | "\x1b[A\x1b[A\x1b[A"
@@ -312,6 +315,15 @@ table Move     | keys: Text {
   undo         | "u"
   next_style   | "t"
   new_head     | "ny"
+}
+
+test "the board is true after any move from each of its warnings" {
+  warned = each(
+    "4{left}{left}",     // This would overcut.
+    "4{left}{left}\r",   // This has.
+    "5" + up.repeat(6),  // This points at the viewer.
+  )
+  expect_true_boards(:bob, (80, 24), [warned, each(Move.all).keys])
 }
 
 type Moves = List<Move> where it.size <= 24
