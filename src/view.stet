@@ -69,6 +69,7 @@ fn board(edit app: App) {
   ui.label("Holding:   {words.summary(app.hold)}", style: Style { color: :cyan })
   ui.label(suggestion(app), style: Style { color: :green })
   ui.label(warning(app), style: Style { color: :yellow })
+  ui.label(app.notice, style: Style { color: :yellow })
   key_line(hold_keys)
   key_line(other_keys)
   handle_keys(edit app)
@@ -148,7 +149,6 @@ fn suggestion(app: App) -> Text {
 // What the trainee most needs to know about the section that she's holding.
 fn warning(app: App) -> Text {
   section = app.hold.section
-  if not app.notice.is_empty() { return app.notice }
   if app.verdict(section) is :overcut(_) {
     return "{section.title} is {words.verdict(app.verdict(section))}. Cut no more here."
   }
