@@ -7,6 +7,18 @@
   90° is level with the floor and 180° is straight up. It isn't measured from the scalp.
 - **Where do target styles come from?** The spec gives none, and no way to add one. They're built
   in, and a trainer should check them against the chain's own.
+- **Should hair be cut while it's lifted toward or away from the viewer?** Here it can be, and the
+  line is square or tilted only as it's drawn. So "Back, lift 45°, 6.5 cm, square to the hair" matches
+  the stacked bob from the side, and overcuts it by 4.5 cm from the back. The card calls both
+  square, though only the first really is. The board could insist on the view that shows the lift.
+- **Should a steep line cut hair that's lying on the scalp?** Here it does, so at a tilt of 40° or
+  more it can meet a strand before the stated length. "Crown, side view, lift 0°, 16.0 cm, tilt -75°"
+  leaves 0.1 cm of the strand that it's measured along, and the card still says 16.0. The preview and
+  the overcut warning show the true result. The board could refuse such a line.
+- **Should a card remember the target that each step was cut for?** Here it doesn't, so a perfect
+  blunt bob, then `t` and `q`, prints as an A-line bob with steps marked "Don't copy this".
+- **Should a lesson be saved?** Here it's lost after Ctrl-C, a closed terminal, or a card that can't
+  be written, as on a full disk.
 
 ## Rules that must always hold
 1. A cut never makes hair longer.
@@ -27,9 +39,13 @@
   It tilts up to 75° either way.
 - Hair that points straight at the viewer can't be cut until the head is turned.
 - The side view shows the right side while a section on the right is held, and otherwise the left.
-  The fringe can't be held in the back view.
+  The fringe can't be held in the back view, so choosing it turns the head to the side.
+- Hanging hair is drawn only for the near half of the head, even where the far half would show below
+  it. So an overcut section may have no × in one view. The list of sections always marks it.
+- The green dots show only while the held section is too long and isn't overcut.
 - Choosing another section keeps the lift and the line. Changing the target keeps the hair.
 - The board warns of a cut that would overcut, but allows it. The card marks that step.
+- A notice that a key did nothing shows below any warning, until the next key.
 - The card judges every step against the target that's chosen when it's shown or printed.
 - Suggestions are the trainer's own steps, in the trainer's order.
 - Undo isn't a cut: it brings the hair back, and takes the step off the card.

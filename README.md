@@ -37,7 +37,8 @@ that any of its strands is too long by.
 ## What's proved
 - A cut never lengthens a strand, and changes none outside the held section. A held strand is
   shortened to the first millimeter at which it's across the line, however far out that is, and is
-  otherwise left alone. Where the line and the strand lie is only tested.
+  otherwise left alone. So a line that it crosses and recrosses within a millimeter can miss it.
+  Where the line and the strand lie is only tested.
 - Of the board's actions, only a cut, an undo and a new head change the hair or its steps. A cut
   makes the one that's held. Which key does which is only tested.
 - A section is judged overcut exactly when one of its strands is shorter than the target's. It
@@ -63,7 +64,7 @@ These cover the calls that finish. Nothing proves that the program can't panic.
   compared with the strands, the line and the marks to within one dot. A strand that's hidden
   behind others can't be checked that way.
 - **The board.** After set lessons and generated keys, its three pictures, verdicts, suggestion and
-  warning are compared with the hair.
+  warning are compared with the hair, also while a notice is showing.
 - **The card.** Its words are read back and the cuts made on a new head, including through the
   built program for a card of over 300 steps. Its diagrams and overcut marks are compared with its
   steps, and its result pictures with the hair.
