@@ -332,3 +332,19 @@ test "the board is true after any keys" (style: Hairstyle, is_large: Bool, moves
   size = if is_large { (131, 41) } else { (80, 24) }
   expect_true_boards(style, size, moves.map(move => move.keys))
 }
+
+const unseen_warning = "This lift can't be seen from here. Press v to turn the head."
+const unseen_notice = "Not cut: turn the head to see the lift."
+
+test "hair that's lifted toward the viewer isn't cut until the head is turned" {
+  keys = "tt2v{up.repeat(3)}{left.repeat(7)}"
+  (refused, screen) = typed(keys + "\r")
+  expect refused.work.steps.is_empty() and screen.contains("2 Back +13.1 cm")
+  expect screen.contains(unseen_notice) and screen_after(keys).contains(unseen_warning)
+  expect refused.hold == Cut { section: :back, view: :back, lift: 45, length: 65 }
+  expect refused.hold.line() is none
+
+  (turned, turned_screen) = typed(keys + "\rv\r")
+  expect turned_screen.contains("2 Back ✓") and turned.work.steps.size == 1
+  expect turned.card().any(line => line.ends_with("Look from the left side."))
+}
