@@ -1,5 +1,6 @@
 import vectors { vec3 }
 import ./hair { Hair }
+import ./haircut { Haircut }
 import ./head { roots }
 
 fn held_roots(cut: Cut) -> List<Root> { roots.filter(root => root.section == cut.section) }
@@ -157,4 +158,34 @@ fn expect_line_on_blade(cut: Cut) {
   (some(drawn), some(expected)) = (line, plane) else return
   expect (drawn.through - cut.camera().project(expected.through)).length() < 1e-9
   expect drawn.direction.cross(cut.camera().project(expected.normal)).abs().is_near(1.0, 1e-9)
+}
+
+fn is_step(cut: Cut) -> Bool {
+  var work = Haircut.new([])
+  work.add(cut)
+}
+
+// The line cuts at every depth. So its angle to the hair itself comes from the part of a whole
+// millimeter of hair that's across the line in the drawing, and the part that's along it.
+fn expect_stated_angle(cut: Cut) {
+  line = cut.line() else panic("a step has a line")
+  path = cut.path(cut.section.guide())
+  millimeter = cut.camera().project(path.at(321.0) - path.at(320.0))
+  tilt = F64(cut.tilt).to_radians()
+  expect millimeter.cross(line.direction).is_near(tilt.cos(), 1e-9)
+  expect millimeter.dot(line.direction).is_near(-tilt.sin(), 1e-9)
+}
+
+test "a step's line has the stated angle to the combed hair itself, at every lift and tilt" {
+  (section, view) = (each(Section.all), each(View.all))
+  for lift in 0..=180 by 15 {
+    for tilt in -75..=75 by 5 {
+      cut = Cut { section, view, lift, length: 60, tilt }
+      if is_step(cut) { expect_stated_angle(cut) }
+    }
+  }
+}
+
+test "any step is true as worded" (cut: Cut) {
+  if is_step(cut) { expect_stated_angle(cut) }
 }
