@@ -7,10 +7,6 @@
   90° is level with the floor and 180° is straight up. It isn't measured from the scalp.
 - **Where do target styles come from?** The spec gives none, and no way to add one. They're built
   in, and a trainer should check them against the chain's own.
-- **Should hair be cut while it's lifted toward or away from the viewer?** Here it can be, and the
-  line is square or tilted only as it's drawn. So "Back, lift 45°, 6.5 cm, square to the hair" matches
-  the stacked bob from the side, and overcuts it by 4.5 cm from the back. The card calls both
-  square, though only the first really is. The board could insist on the view that shows the lift.
 - **Should a steep line cut hair that's lying on the scalp?** Here it does, so at a tilt of 40° or
   more it can meet a strand before the stated length. "Crown, side view, lift 0°, 16.0 cm, tilt -75°"
   leaves 0.1 cm of the strand that it's measured along, and the card still says 16.0. The preview and
@@ -37,7 +33,6 @@
   crosses the line, to the nearest millimeter, so one that grows beyond the line is missed.
 - The line's place is measured along one strand near the middle of the section, from 0.5 to 32 cm.
   It tilts up to 75° either way.
-- Hair that points straight at the viewer can't be cut until the head is turned.
 - The side view shows the right side while a section on the right is held, and otherwise the left.
   The fringe can't be held in the back view, so choosing it turns the head to the side.
 - Hanging hair is drawn only for the near half of the head, even where the far half would show below

@@ -34,6 +34,14 @@ scissors. Cyan hair is being cut, and gray would come off. Green dots are where 
 end. Overcut strands are red, and end in × where they hang. `+3.0 cm` beside a section is the most
 that any of its strands is too long by.
 
+## Cuts that the board refuses
+Other people follow your card with real scissors, so the board won't make a cut that the card would
+describe wrongly. It warns you, and Enter leaves your hair, your card and your hold as they are.
+
+- **A lift that you can't see.** From 15° to 165°, cut Nape, Back, Crown and Fringe in the side view,
+  and the other four sections in the back view. In the wrong view there's no line, so press `v`. At
+  0° and 180°, any view that can hold the section will do.
+
 ## What's proved
 - A cut never lengthens a strand, and changes none outside the held section. A held strand is
   shortened to the first millimeter at which it's across the line, however far out that is, and is

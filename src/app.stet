@@ -1,6 +1,6 @@
 // The state of the board, and what the trainee can do to it. This knows nothing about the screen.
 import ./card
-import ./cut { Cut, max_length, max_tilt }
+import ./cut { Cut, Refusal, max_length, max_tilt }
 import ./hair { Hair }
 import ./haircut { Haircut }
 import ./hairstyle { Hairstyle }
@@ -96,7 +96,15 @@ pub fn App.snip(edit self) {
   claim @work.hair == (old @work.hair).after(old @hold)
   claim @work.steps == old @work.steps + if @work.hair == old @work.hair { [] } else { [old @hold] }
 
-  if not @work.add(@hold) { @notice = "The scissors missed: no hair crosses the line." }
+  if @hold.refusal() is some(reason) {
+    @notice = refusal_notice(reason)
+  } else if not @work.add(@hold) {
+    @notice = "The scissors missed: no hair crosses the line."
+  }
+}
+
+table refusal_notice(reason: Refusal) -> Str {
+  :unseen_lift => "Not cut: turn the head to see the lift."
 }
 
 // The cut that's taken back is held again, so that it can be corrected.

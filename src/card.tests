@@ -20,8 +20,8 @@ fn written_steps(card: [Text]) -> List<Text> {
 test "the card gives each step in order, and marks one that overcuts" {
   card = card_for([
     Cut { section: :nape, view: :back, length: 75 },
-    Cut { section: :right_top, lift: 15, length: 260, tilt: -10 },
-    Cut { section: :left_side, length: 190, tilt: 5 },
+    Cut { section: :right_top, length: 260, tilt: -10 },
+    Cut { section: :crown, lift: 15, length: 260, tilt: 5 },
   ])
   expect card[0] == "TEACHING CARD: Bob, 3 steps"
   expect written_steps(card) == [
@@ -33,13 +33,13 @@ test "the card gives each step in order, and marks one that overcuts" {
     "× Don't copy this: it overcuts by 0.5 cm.",
     "STEP 2: Right top",
     "Look from the right side.",
-    "Lift it to 15°.",
+    "Comb it straight down.",
     "Cut at 26.0 cm,",
     "tilted 10° clockwise.",
-    "STEP 3: Left side",
+    "STEP 3: Crown",
     "Look from the left side.",
-    "Comb it straight down.",
-    "Cut at 19.0 cm,",
+    "Lift it to 15°.",
+    "Cut at 26.0 cm,",
     "tilted 5° counterclockwise.",
   ]
 }

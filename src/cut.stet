@@ -8,8 +8,8 @@ pub const max_length = 320
 
 pub type Length = Int where 0 <= it <= max_length
 
-// Degrees counterclockwise from square to the hair, as it's drawn. At 90 the line would run along
-// the hair.
+// Degrees counterclockwise from square to the way that the hair is combed. At 90 the line would run
+// along the hair.
 pub type Tilt = Int where -max_tilt <= it <= max_tilt
 
 pub const max_tilt = 75
@@ -33,6 +33,9 @@ pub data Cut {
 
 // The line of the scissors in a drawing. It has no ends, and cuts at every depth.
 pub data Line { through: Spot, direction: Spot }
+
+// Why a cut can't be made: a card's words for it wouldn't be true.
+pub type Refusal = unseen_lift
 
 pub fn Camera.project(self, point: Point) -> Spot {
   match self {
@@ -60,11 +63,17 @@ pub fn Cut.camera(self) -> Camera {
 
 pub fn Cut.path(self, root: Point) -> Path { Path.new(root, drape.pull(@section, @lift)) }
 
-// There's no line if the hair points straight at the viewer, since each strand is then a dot.
-pub fn Cut.line(self) -> Line? {
-  seen_pull = @camera().project(drape.pull(@section, @lift))
-  if seen_pull.length() < 1e-6 { return none }
+// Whether the hair is combed across the picture, and neither toward the viewer nor away from her.
+fn Cut.shows_lift(self) -> Bool {
+  @lift is 0 | 180 or @view == if @section.bearing is 0 | 180 { :side } else { :back }
+}
 
+// There's no line unless the view shows the lift, since its angle to the hair wouldn't be the one
+// that's drawn.
+pub fn Cut.line(self) -> Line? {
+  if not @shows_lift() { return none }
+
+  seen_pull = @camera().project(drape.pull(@section, @lift))
   angle = F64(90 + @tilt).to_radians()
   Line {
     through: @camera().project(@path(@section.guide()).at(F64(@length))),
@@ -105,5 +114,10 @@ pub fn Cut.crossing(self, root: Root) -> Length? {
     }
   }
 
+  none
+}
+
+pub fn Cut.refusal(self) -> Refusal? {
+  if not @shows_lift() { return :unseen_lift }
   none
 }

@@ -19,7 +19,8 @@ test "the line crosses the guide strand at the length that was asked for" {
     tilt: each(-30, 0),
   }
 
-  expect cut.crossing(Root { section, at: section.guide() }) == 140
+  expect cut.crossing(Root { section, at: section.guide() })
+    == if blade(cut) is none { none } else { 140 }
 }
 
 test "a square line on hanging hair leaves a level hem" {
@@ -54,11 +55,10 @@ test "the scissors miss a strand that grows beyond the line" {
   for root in held_roots(cut) { expect (cut.crossing(root) is none) == (root.at.z < -50.0) }
 }
 
-test "hair that points at the viewer can't be cut" {
-  cut = each(
-    Cut { section: :back, view: :back, lift: 90, length: 50 },
-    Cut { section: :left_side, view: :side, lift: 90, length: 50 },
-  )
+test "hair that's lifted toward the viewer or away from her can't be cut" {
+  (section, view) =
+    each((Section.back, View.back), (Section.left_side, View.side), (Section.fringe, View.back))
+  cut = Cut { section, view, lift: each(1, 15, 90, 165, 179), length: 50 }
   expect cut.line() is none and held_roots(cut).all(root => cut.crossing(root) is none)
 }
 
@@ -82,9 +82,9 @@ fn blade(cut: Cut) -> Blade? {
     (:side, _) => vec3(-1.0, 0.0, 0.0)
   }
 
-  // Hair points at the viewer when it's held level on her side of the head, or on the far side.
+  // Lifted hair is cut only in the view that shows the lift.
   is_front_or_back = cut.section is :nape | :back | :crown | :fringe
-  if cut.lift == 90 and is_front_or_back == (cut.view is :back) { return none }
+  if 0 < cut.lift < 180 and is_front_or_back == (cut.view is :back) { return none }
 
   pull = drape.pull(cut.section, cut.lift)
   angle = pull.z.atan2(pull.dot(rightward)) + F64(cut.tilt).to_radians()
@@ -155,6 +155,7 @@ test "the line is in the right place for every hold that the keys can reach" {
 fn expect_line_on_blade(cut: Cut) {
   (line, plane) = (cut.line(), blade(cut))
   expect (line is none) == (plane is none)
+  expect (cut.refusal() == :unseen_lift) == (plane is none)
   (some(drawn), some(expected)) = (line, plane) else return
   expect (drawn.through - cut.camera().project(expected.through)).length() < 1e-9
   expect drawn.direction.cross(cut.camera().project(expected.normal)).abs().is_near(1.0, 1e-9)

@@ -2,10 +2,10 @@ import ./cut { View }
 import ./drawing { Feature, expect_picture }
 import ./haircut { Haircut }
 import ./hairstyle { Hairstyle }
-import ./practice { FewCuts, attempt }
+import ./practice { FewCuts, attempt, lifted }
 
 // Nothing that these tests cut is shorter than this.
-const bald = Target.new(Section.all.map(section => Cut { section, lift: 75, length: 5 }))
+const bald = Target.new(Section.all.map(section => lifted(section, 75, 5)))
 
 // Where one ink is in a picture, in cells.
 data Extent { left: Int, right: Int, top: Int, bottom: Int }
@@ -55,10 +55,12 @@ test "the other sections that can be seen are numbered" {
   expect text.bytes.filter(byte => byte.is_digit()).sorted() == digits.bytes
 }
 
-test "hair that points at the viewer has no line" {
-  frame =
-    held(Hair.uncut(), bald, Cut { section: :back, view: :back, lift: 90, length: 80 }, 60, 20)
-  expect extent(frame, :scissors) is none
+test "a lift that can't be seen has no line, and nothing comes off" {
+  cut = Cut { section: :back, view: :back, lift: each(15, 45, 90, 165), length: 65 }
+  frame = held(Hair.uncut(), bald, cut, 60, 20)
+  expect extent(frame, :scissors) is none and extent(frame, :offcut) is none
+  expect fallen(Hair.uncut(), bald, :back, 40, 20, pending: cut).runs()
+    == fallen(Hair.uncut(), bald, :back, 40, 20).runs()
 }
 
 test "a pending cut hangs where it will once it's made" {

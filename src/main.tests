@@ -84,7 +84,7 @@ test "the card that's printed has the cuts that she made and kept, and no others
     "2{up.repeat(6)}\r",
     "\r",  // This misses.
     "7v..{left}\r",
-    "3{up}\ru",  // This is undone.
+    "3v{up}\ru",  // This is undone.
     "4{up.repeat(5)},,,,,\r",
     "t",
   ]

@@ -1,5 +1,6 @@
 // A trainee's attempt at the blunt bob, which has some of everything that a picture can show.
 import ./cut { Cut }
+import ./head { Section }
 
 pub const attempt: List<Cut> = [
   // A millimeter too short.
@@ -12,7 +13,13 @@ pub const attempt: List<Cut> = [
   Cut { section: :back, lift: 90, length: 90 },
   Cut { section: :back, lift: 135, length: 70, tilt: -45 },
   // Still too long.
-  Cut { section: :right_top, lift: 15, length: 240, tilt: -10 },
+  Cut { section: :right_top, view: :back, lift: 15, length: 240, tilt: -10 },
 ]
 
 pub type FewCuts = List<Cut> where it.size <= 6
+
+// A square cut, in the view that shows the lift.
+pub fn lifted(section: Section, lift: Int, length: Int) -> Cut {
+  view = if section is :nape | :back | :crown | :fringe { cut.View.side } else { cut.View.back }
+  Cut { section, view, lift, length }
+}

@@ -2,6 +2,7 @@
 import extra/term_ui as ui
 import extra/tui { Run, Style }
 import ./app { App }
+import ./cut { Refusal }
 import ./diagram
 import ./head { Section }
 import ./target { Verdict }
@@ -153,15 +154,17 @@ fn warning(app: App) -> Text {
     return "{section.title} is {words.verdict(app.verdict(section))}. Cut no more here."
   }
 
-  if app.hold.line() is none {
-    return "This hair points straight at you. Press v to turn the head."
-  }
+  if app.hold.refusal() is some(reason) { return refusal_warning(reason) }
 
   if app.target.judge(app.work.hair.after(app.hold), section) is :overcut(by) {
     return "Careful: this cut would leave hair {words.centimeters(by)} shorter than the target."
   }
 
   ""
+}
+
+table refusal_warning(reason: Refusal) -> Str {
+  :unseen_lift => "This lift can't be seen from here. Press v to turn the head."
 }
 
 fn key_line(keys: [(Text, Text)]) {

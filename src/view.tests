@@ -14,6 +14,9 @@ const page_up = "\x1b[5~"
 const page_down = "\x1b[6~"
 const shift_tab = "\x1b[Z"
 
+const unseen_warning = "This lift can't be seen from here. Press v to turn the head."
+const unseen_notice = "Not cut: turn the head to see the lift."
+
 fn draw(edit session: ui.Session, edit app: App) -> tui.Frame {
   session.render((edit provider) => with ui.View = edit provider { show(edit app) })
 }
@@ -76,9 +79,16 @@ test "the fringe is only cut from the side" {
   expect app_after("4v").hold.view == :side and screen_after("4v").contains("can't be seen")
 }
 
-test "hair that points at the viewer asks for the other view" {
-  expect screen_after("5" + up.repeat(6)).contains("points straight at you")
-  expect not screen_after("5v" + up.repeat(6)).contains("points straight at you")
+test "a lift that can't be seen asks for the other view, and Enter cuts nothing" {
+  lift = up.repeat(each(15, 90, 165) / 15)
+  expect screen_after("5{lift}").contains(unseen_warning)
+  expect not screen_after("5v{lift}").contains(unseen_warning)
+  expect app_after("5{lift}\r").work.hair == Hair.uncut()
+}
+
+test "hair that's held straight up can be cut in either view" {
+  expect screen_after("5{up.repeat(12)}\r").contains("Left side is overcut by 9.1 cm.")
+  expect app_after("5v{up.repeat(12)}\r").work.steps.size == 1
 }
 
 test "each section shows how it compares with the target" {
@@ -266,8 +276,7 @@ fn expect_words(frame: tui.Frame, app: App) {
 
   // The warning depends only on the hair and the hold, whatever else the board has to say.
   expect screen.contains(app.notice)
-  expect screen.contains("points straight at you")
-    == (app.hold.line() is none and not overcut.has(section))
+  expect screen.contains(unseen_warning) == (app.hold.line() is none and not overcut.has(section))
   (least, _) = error_range(app.work.hair.after(app.hold), app.style, section)
   expect screen.contains("Cut no more here.") == overcut.has(section)
   expect screen.contains("Careful") == (least < 0 and not overcut.has(section))
@@ -321,7 +330,7 @@ test "the board is true after any move from each of its warnings" {
   warned = each(
     "4{left}{left}",     // This would overcut.
     "4{left}{left}\r",   // This has.
-    "5" + up.repeat(6),  // This points at the viewer.
+    "5" + up.repeat(6),  // This lift can't be seen.
   )
   expect_true_boards(:bob, (80, 24), [warned, each(Move.all).keys])
 }
@@ -332,9 +341,6 @@ test "the board is true after any keys" (style: Hairstyle, is_large: Bool, moves
   size = if is_large { (131, 41) } else { (80, 24) }
   expect_true_boards(style, size, moves.map(move => move.keys))
 }
-
-const unseen_warning = "This lift can't be seen from here. Press v to turn the head."
-const unseen_notice = "Not cut: turn the head to see the lift."
 
 test "hair that's lifted toward the viewer isn't cut until the head is turned" {
   keys = "tt2v{up.repeat(3)}{left.repeat(7)}"
@@ -347,4 +353,15 @@ test "hair that's lifted toward the viewer isn't cut until the head is turned" {
   (turned, turned_screen) = typed(keys + "\rv\r")
   expect turned_screen.contains("2 Back ✓") and turned.work.steps.size == 1
   expect turned.card().any(line => line.ends_with("Look from the left side."))
+}
+
+test "in an overcut section, the warning stays and Enter says that the lift can't be seen" {
+  keys = "{page_up}\rv{up}\r"
+  screen = screen_after(keys)
+  expect screen.contains("Nape is overcut by 1.0 cm. Cut no more here.")
+  expect screen.contains(unseen_notice) and not screen.contains(unseen_warning)
+
+  undone = app_after(keys + "u")
+  expect undone.work.hair == Hair.uncut() and undone.work.steps.is_empty()
+  expect undone.hold == Cut { section: :nape, length: 70 }
 }

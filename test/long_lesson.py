@@ -56,20 +56,23 @@ def presses(count, more, less):
     return (more if count > 0 else less) * abs(count)
 
 
-# The keys that make a card's cuts. This lesson has only square lines, seen from the side.
+# The keys that make a card's cuts. This lesson has only square lines.
 def keys_to_follow(card):
-    step = r"STEP \d+: (.+)\n.* side\.\n.*Lift it to (\d+)°\.\n.*Cut at ([\d.]+) cm,\n.*square to"
-    keys, held_lift, held_length = "", 0, 100
-    for section, degrees, centimeters in re.findall(step, card):
+    step = r"STEP \d+: (.+)\n.* (side|back)\.\n.*Lift it to (\d+)°\.\n.*at ([\d.]+) cm,\n.*square"
+    keys, held_view, held_lift, held_length = "", "side", 0, 100
+    for section, view, degrees, centimeters in re.findall(step, card):
         lift, length = int(degrees), round(float(centimeters) * 10)
         keys += str(SECTIONS.index(section) + 1)
+        keys += "v" if view != held_view else ""
         keys += presses((lift - held_lift) // 15, UP, DOWN)
         keys += presses((length - held_length) // 5, RIGHT, LEFT) + "\r"
-        held_lift, held_length = lift, length
+        held_view, held_lift, held_length = view, lift, length
     return keys
 
 
-shave = UP * 3 + "".join(digit + PAGE_DOWN * 11 + ("\r" + LEFT) * 64 for digit in "12345678")
+# The head is turned for the last four sections, whose lift shows from the back.
+holds = ["1", "2", "3", "4", "5v", "6", "7", "8"]
+shave = UP * 3 + "".join(hold + PAGE_DOWN * 11 + ("\r" + LEFT) * 64 for hold in holds)
 text = card_after(shave + "uccq", 60, 200)
 
 steps = int(re.match(r"TEACHING CARD: Blunt bob, (\d+) steps\n", text)[1])
