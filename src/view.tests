@@ -16,6 +16,8 @@ const shift_tab = "\x1b[Z"
 
 const unseen_warning = "This lift can't be seen from here. Press v to turn the head."
 const unseen_notice = "Not cut: turn the head to see the lift."
+const steep_warning = "This line is too steep to cut at this length. Tilt it less."
+const steep_notice = "Not cut: the line is too steep."
 
 fn draw(edit session: ui.Session, edit app: App) -> tui.Frame {
   session.render((edit provider) => with ui.View = edit provider { show(edit app) })
@@ -364,4 +366,18 @@ test "in an overcut section, the warning stays and Enter says that the lift can'
   undone = app_after(keys + "u")
   expect undone.work.hair == Hair.uncut() and undone.work.steps.is_empty()
   expect undone.hold == Cut { section: :nape, length: 70 }
+}
+
+test "a line that would meet the measured strand too soon isn't cut" {
+  keys = "3{page_down.repeat(2)}{".".repeat(15)}"
+  (refused, screen) = typed(keys + "\r")
+  expect refused.work.steps.is_empty() and screen.contains("3 Crown +5.8 cm")
+  expect screen.contains(steep_notice) and screen_after(keys).contains(steep_warning)
+  expect refused.hold == Cut { section: :crown, length: 160, tilt: -75 }
+  expect refused.hold.line() is not none
+
+  // Half a centimeter further out, the line clears the top of the head.
+  expect screen_after(keys + right).contains("Careful")
+  guide = roots.find_where(root => root.at == Section.crown.guide()) else panic("no guide")
+  expect app_after(keys + right + "\r").work.hair.lengths[guide] == 165
 }
