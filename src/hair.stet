@@ -34,6 +34,13 @@ pub fn Hair.after(self, cut: Cut) -> Hair {
     }
   }
 
+  // A cut that takes anything off leaves its guide at the stated length, unless that was shorter.
+  claim every strand, root in roots {
+    if result != self and identical(root, cut.section.guide_root()) {
+      result.lengths[strand] == min(@lengths[strand], cut.length)
+    }
+  }
+
   var lengths = copy @lengths
   for strand, root in roots {
     if root.section == cut.section and cut.crossing(root) is some(crossing) {

@@ -6,6 +6,10 @@ import ./head { roots }
 pub type Haircut { pub readonly steps: List<Cut>, pub readonly hair: Hair }
   claim is_result_of(@hair, @steps)
 
+  // A card is made from the steps, so each has to cross its guide first at the length that it
+  // states.
+  claim every step in @steps { step.crossing(step.section.guide_root()) == step.length }
+
 // The most that a cut leaves of a strand.
 spec fn limit(cut: Cut, strand: Int) -> Int {
   if roots[strand].section == cut.section {

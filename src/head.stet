@@ -34,6 +34,8 @@ pub fn Section.digit(self) -> Char { Char(u8(Int('1') + Int(self))) }
 
 pub fn Section.guide(self) -> Point { on_scalp(@bearing, @descent) }
 
+pub fn Section.guide_root(self) -> Root { Root { section: self, at: @guide() } }
+
 // The level direction that points away from the head at this section.
 pub fn Section.outward(self) -> Point { on_scalp(@bearing, 90) / skull_radius }
 

@@ -16,7 +16,7 @@ test "every root is on the skull" {
 
 test "a section's guide is one of its own strands" {
   section = each(Section.all)
-  expect has_root(section, section.guide())
+  expect roots.has(section.guide_root())
 }
 
 test "the two sides of the head match" {
