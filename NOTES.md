@@ -7,10 +7,6 @@
   90° is level with the floor and 180° is straight up. It isn't measured from the scalp.
 - **Where do target styles come from?** The spec gives none, and no way to add one. They're built
   in, and a trainer should check them against the chain's own.
-- **Should a steep line cut hair that's lying on the scalp?** Here it does, so at a tilt of 40° or
-  more it can meet a strand before the stated length. "Crown, side view, lift 0°, 16.0 cm, tilt -75°"
-  leaves 0.1 cm of the strand that it's measured along, and the card still says 16.0. The preview and
-  the overcut warning show the true result. The board could refuse such a line.
 - **Should a card remember the target that each step was cut for?** Here it doesn't, so a perfect
   blunt bob, then `t` and `q`, prints as an A-line bob with steps marked "Don't copy this".
 - **Should a lesson be saved?** Here it's lost after Ctrl-C, a closed terminal, or a card that can't
@@ -18,11 +14,16 @@
 
 ## Rules that must always hold
 1. A cut never makes hair longer.
-2. A cut touches only the section that I'm holding, and ends each strand where my line crosses it.
+2. A cut touches only the section that I'm holding. Unless it's refused, it ends each strand where
+   my line crosses it.
 3. A strand is just as long lifted as hanging, and it goes around the skull, never through it.
 4. A section with any hair shorter than the target is marked as overcut, and no other is.
 5. I'm never told to cut an overcut section, and a suggested cut never overcuts anything.
 6. My card lists the cuts that I made, in order, and repeating them gives the same haircut.
+7. Every step on a card is true as worded: the line has the stated angle to the hair itself, and
+   crosses the measured strand first at the stated length.
+8. A refused cut changes neither my hair nor my card.
+9. The board never suggests a cut that it would refuse.
 
 ## Other rules
 - The skull is a sphere 18 cm across, on a stand. Hair has no thickness, and the ears, face and neck
@@ -30,7 +31,8 @@
 - A new head has level hair to below the chin, and a fringe to the nose.
 - A held section is combed in one direction, away from its own side of the head.
 - The line has no ends, and cuts the held section at every depth. A strand is cut where it first
-  crosses the line, to the nearest millimeter, so one that grows beyond the line is missed.
+  crosses the line, to the nearest millimeter, even on the scalp. One that grows beyond the line is
+  missed.
 - The line's place is measured along one strand near the middle of the section, from 0.5 to 32 cm.
   It tilts up to 75° either way.
 - The side view shows the right side while a section on the right is held, and otherwise the left.
@@ -40,6 +42,10 @@
 - The green dots show only while the held section is too long and isn't overcut.
 - Choosing another section keeps the lift and the line. Changing the target keeps the hair.
 - The board warns of a cut that would overcut, but allows it. The card marks that step.
+- There's one warning at a time: "Cut no more here" first, then the unseen lift, then the steep line,
+  then "Careful". Enter's notice gives the reason for a refusal even in an overcut section.
+- The keys reach every hold, and the board never turns the head or moves the line to avoid a refusal.
+  No picture shows hair coming off for a refused cut.
 - A notice that a key did nothing shows below any warning, until the next key.
 - The card judges every step against the target that's chosen when it's shown or printed.
 - Suggestions are the trainer's own steps, in the trainer's order.

@@ -41,6 +41,10 @@ describe wrongly. It warns you, and Enter leaves your hair, your card and your h
 - **A lift that you can't see.** From 15° to 165°, cut Nape, Back, Crown and Fringe in the side view,
   and the other four sections in the back view. In the wrong view there's no line, so press `v`. At
   0° and 180°, any view that can hold the section will do.
+- **A line that's too steep.** The line's length is measured along one strand near the middle of the
+  section, and it has to end that strand there, to the nearest millimeter. A steep line can meet it
+  sooner, where it lies on the scalp, or only graze it. That's refused however long the hair is now.
+  The line is still drawn, so tilt it less.
 
 ## What's proved
 - A cut never lengthens a strand, and changes none outside the held section. A held strand is

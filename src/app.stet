@@ -96,15 +96,13 @@ pub fn App.snip(edit self) {
   claim @work.hair == (old @work.hair).after(old @hold)
   claim @work.steps == old @work.steps + if @work.hair == old @work.hair { [] } else { [old @hold] }
 
-  if @hold.refusal() is some(reason) {
-    @notice = refusal_notice(reason)
-  } else if not @work.add(@hold) {
-    @notice = "The scissors missed: no hair crosses the line."
-  }
+  if not @work.add(@hold) { @notice = why_nothing_was_cut(@hold.refusal()) }
 }
 
-table refusal_notice(reason: Refusal) -> Str {
-  :unseen_lift => "Not cut: turn the head to see the lift."
+table why_nothing_was_cut(refusal: Refusal?) -> Str {
+  some(:unseen_lift) => "Not cut: turn the head to see the lift."
+  some(:too_steep)   => "Not cut: the line is too steep."
+  none               => "The scissors missed: no hair crosses the line."
 }
 
 // The cut that's taken back is held again, so that it can be corrected.

@@ -1,7 +1,7 @@
 import ./drawing { glyphs }
 import ./hairstyle { Hairstyle }
 import ./head { roots }
-import ./practice { FewCuts, attempt }
+import ./practice { FewCuts, attempt, view_of_lift }
 import ./pupil
 
 const bob = Target.new(Hairstyle.bob.steps())
@@ -129,7 +129,10 @@ test "any card has the right pictures and marks" (style: Hairstyle, steps: FewCu
   expect_true_card(steps, Target.new(style.steps()))
 }
 
-test "following a card's words on a new head gives the same haircut" (cuts: FewCuts) {
+// Some of these are refused.
+type FewTries = List<Cut> where it.size <= 6
+
+test "following a card's words on a new head gives the same haircut" (cuts: FewTries) {
   var work = Haircut.new([])
   for cut in cuts { _ = work.add(cut) }
 
@@ -143,10 +146,10 @@ test "following a card's words on a new head gives the same haircut" (cuts: FewC
 test "every lift, length and tilt that the keys can reach is read back from a long card" {
   steps = List.filled_by(128, at => Cut {
     section: Section.all[at % 8],
-    view: if at % 3 == 0 { :back } else { :side },
+    view: view_of_lift(Section.all[at % 8]),
     lift: at % 13 * 15,
     length: at % 64 * 5 + 5,
-    tilt: at % 31 * 5 - 75,
+    tilt: (at + 2) % 31 * 5 - 75,  // From this start, none is too steep.
   })
 
   card = card_for(steps)

@@ -35,7 +35,7 @@ pub data Cut {
 pub data Line { through: Spot, direction: Spot }
 
 // Why a cut can't be made: a card's words for it wouldn't be true.
-pub type Refusal = unseen_lift
+pub type Refusal = unseen_lift | too_steep
 
 pub fn Camera.project(self, point: Point) -> Spot {
   match self {
@@ -117,7 +117,12 @@ pub fn Cut.crossing(self, root: Root) -> Length? {
   none
 }
 
+// A steep line can meet the guide early, where it's lying on the scalp, or only graze it there.
 pub fn Cut.refusal(self) -> Refusal? {
+  // A cut is allowed just when it would end its guide at the stated length.
+  claim (result is none) == (@crossing(@section.guide_root()) == @length)
+
   if not @shows_lift() { return :unseen_lift }
+  if @crossing(@section.guide_root()) != @length { return :too_steep }
   none
 }

@@ -94,11 +94,27 @@ fn blade(cut: Cut) -> Blade? {
   }
 }
 
+fn Blade.is_beyond(self, point: Point) -> Bool { @normal.dot(point - @through) >= 0.0 }
+
+// Whether a blade misses the stated length of the guide. A strand bends only one way, so it can't
+// cross a plane more than twice, and three points settle where it first does.
+fn is_too_steep(cut: Cut, plane: Blade) -> Bool {
+  path = Path.new(cut.section.guide(), drape.pull(cut.section, cut.lift))
+  before = plane.is_beyond(path.at(max(F64(cut.length) - 0.5, 0.0)))
+  after = plane.is_beyond(path.at(F64(cut.length) + 0.5))
+  before != plane.is_beyond(cut.section.guide()) or before == after
+}
+
 // Walks down each held strand of a new head. None may be left on both sides of the blade, and none
 // may be shortened unless it met the blade.
 fn expect_ends_at_blade(cut: Cut) {
   (before, after) = (Hair.uncut(), Hair.uncut().after(cut))
   some(plane) = blade(cut) else {
+    expect after == before
+    return
+  }
+
+  if is_too_steep(cut, plane) {
     expect after == before
     return
   }
@@ -155,10 +171,38 @@ test "the line is in the right place for every hold that the keys can reach" {
 fn expect_line_on_blade(cut: Cut) {
   (line, plane) = (cut.line(), blade(cut))
   expect (line is none) == (plane is none)
-  expect (cut.refusal() == :unseen_lift) == (plane is none)
   (some(drawn), some(expected)) = (line, plane) else return
   expect (drawn.through - cut.camera().project(expected.through)).length() < 1e-9
   expect drawn.direction.cross(cut.camera().project(expected.normal)).abs().is_near(1.0, 1e-9)
+}
+
+test "just the right holds are refused, of all that the keys can reach" {
+  (section, view) = (each(Section.all), each(View.all))
+  for lift in 0..=180 by 15 {
+    for length in 5..=320 by 5 {
+      for tilt in -75..=75 by 5 {
+        expect_right_refusal(Cut { section, view, lift, length, tilt })
+      }
+    }
+  }
+}
+
+fn expect_right_refusal(cut: Cut) {
+  refusal = cut.refusal()
+  expect refusal == match blade(cut) {
+    none => :unseen_lift
+    some(plane) => if is_too_steep(cut, plane) { :too_steep } else { none }
+  }
+
+  // The board's advice works: "Press v to turn the head", or "Tilt it less".
+  match refusal {
+    some(:unseen_lift) => {
+      turned = Cut { ..cut, view: if cut.view is :side { :back } else { :side } }
+      expect turned.line() is not none
+    }
+    some(:too_steep) => expect Cut { ..cut, tilt: 0 }.refusal() is none
+    none => {}
+  }
 }
 
 fn is_step(cut: Cut) -> Bool {

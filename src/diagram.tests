@@ -2,10 +2,15 @@ import ./cut { View }
 import ./drawing { Feature, expect_picture }
 import ./haircut { Haircut }
 import ./hairstyle { Hairstyle }
-import ./practice { FewCuts, attempt, lifted }
+import ./practice { FewCuts, attempt, view_of_lift }
 
 // Nothing that these tests cut is shorter than this.
-const bald = Target.new(Section.all.map(section => lifted(section, 75, 5)))
+const bald = Target.new(Section.all.map(section => Cut {
+  section,
+  view: view_of_lift(section),
+  lift: 75,
+  length: 5,
+}))
 
 // Where one ink is in a picture, in cells.
 data Extent { left: Int, right: Int, top: Int, bottom: Int }
@@ -61,6 +66,15 @@ test "a lift that can't be seen has no line, and nothing comes off" {
   expect extent(frame, :scissors) is none and extent(frame, :offcut) is none
   expect fallen(Hair.uncut(), bald, :back, 40, 20, pending: cut).runs()
     == fallen(Hair.uncut(), bald, :back, 40, 20).runs()
+}
+
+test "a line that's too steep is drawn, and nothing comes off" {
+  cut = Cut { section: :crown, length: 160, tilt: -75 }
+  frame = held(Hair.uncut(), bald, cut, 60, 20)
+  expect extent(frame, :scissors) is not none and extent(frame, :offcut) is none
+  expect fallen(Hair.uncut(), bald, :left, 40, 20, pending: cut).runs()
+    == fallen(Hair.uncut(), bald, :left, 40, 20).runs()
+  expect_held(Hair.uncut(), bob, cut, large)
 }
 
 test "a pending cut hangs where it will once it's made" {

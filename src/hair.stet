@@ -27,9 +27,12 @@ pub fn Hair.after(self, cut: Cut) -> Hair {
     if root.section != cut.section { result.lengths[strand] == @lengths[strand] }
   }
 
-  // A held strand that reaches the line ends there, and one that doesn't is left alone.
+  // A refused cut changes nothing.
+  claim if cut.refusal() is not none { result == self }
+
+  // Otherwise a held strand that reaches the line ends there, and one that doesn't is left alone.
   claim every strand, root in roots {
-    if root.section == cut.section {
+    if root.section == cut.section and cut.refusal() is none {
       result.lengths[strand] == min(@lengths[strand], cut.crossing(root) else max_length)
     }
   }
@@ -40,6 +43,8 @@ pub fn Hair.after(self, cut: Cut) -> Hair {
       result.lengths[strand] == min(@lengths[strand], cut.length)
     }
   }
+
+  if cut.refusal() is not none { return self }
 
   var lengths = copy @lengths
   for strand, root in roots {

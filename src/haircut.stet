@@ -6,9 +6,8 @@ import ./head { roots }
 pub type Haircut { pub readonly steps: List<Cut>, pub readonly hair: Hair }
   claim is_result_of(@hair, @steps)
 
-  // A card is made from the steps, so each has to cross its guide first at the length that it
-  // states.
-  claim every step in @steps { step.crossing(step.section.guide_root()) == step.length }
+  // A card is made from the steps, so none may be a cut that it would describe wrongly.
+  claim every step in @steps { step.refusal() is none }
 
 // The most that a cut leaves of a strand.
 spec fn limit(cut: Cut, strand: Int) -> Int {
@@ -30,6 +29,7 @@ spec fn is_result_of(hair: Hair, steps: [Cut]) -> Bool {
 
 // Makes these cuts on a new head.
 pub fn Haircut.new(steps: [Cut]) -> Haircut {
+  require every step in steps { step.refusal() is none }
   claim result.steps == steps
 
   var hair = Hair.uncut()
@@ -38,7 +38,7 @@ pub fn Haircut.new(steps: [Cut]) -> Haircut {
   Haircut { steps, hair }
 }
 
-// A cut that takes nothing off isn't a step, and returns false.
+// A cut that's refused or takes nothing off isn't a step, and returns false.
 pub fn Haircut.add(edit self, cut: Cut) -> Bool {
   claim @hair == (old @hair).after(cut)
   claim result == (@hair != old @hair)

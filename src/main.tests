@@ -32,6 +32,16 @@ test "quitting prints the card, even into a pipe" {
   expect Stdout.out.ends_with("Right top   too long by 5.8 cm\n")
 }
 
+test "a refused cut puts nothing on the card" {
+  run_as_written()
+  unseen_lift: Text = "v\x1b[A"
+  steep_line = "3\x1b[6~\x1b[6~{".".repeat(15)}"
+  Stdin.after(1s, "{each(unseen_lift, steep_line)}\r")
+  Stdin.after(2s, "q")
+  expect main() == 0 and not Stdout.out.contains("TEACHING CARD")
+  expect Stdout.out.contains("cut:")  // The notice is drawn a word at a time.
+}
+
 test "Ctrl-C isn't a success, and prints no card" {
   run_as_written()
   Stdin.after(1s, "s\r\x03")

@@ -1,5 +1,5 @@
 // A trainee's attempt at the blunt bob, which has some of everything that a picture can show.
-import ./cut { Cut }
+import ./cut { Cut, View }
 import ./head { Section }
 
 pub const attempt: List<Cut> = [
@@ -16,10 +16,12 @@ pub const attempt: List<Cut> = [
   Cut { section: :right_top, view: :back, lift: 15, length: 240, tilt: -10 },
 ]
 
-pub type FewCuts = List<Cut> where it.size <= 6
+// Only these can be a haircut's steps.
+pub type AllowedCut = Cut where it.refusal() is none
 
-// A square cut, in the view that shows the lift.
-pub fn lifted(section: Section, lift: Int, length: Int) -> Cut {
-  view = if section is :nape | :back | :crown | :fringe { cut.View.side } else { cut.View.back }
-  Cut { section, view, lift, length }
+pub type FewCuts = List<AllowedCut> where it.size <= 6
+
+// The view that shows how far a section is lifted.
+pub fn view_of_lift(section: Section) -> View {
+  if section is :nape | :back | :crown | :fringe { :side } else { :back }
 }

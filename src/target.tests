@@ -1,5 +1,5 @@
 import ./hairstyle { Hairstyle }
-import ./practice { FewCuts }
+import ./practice { AllowedCut, FewCuts }
 
 const level_nape = Cut { section: :nape, length: 80 }
 
@@ -29,7 +29,7 @@ test "a section that's short on one side and long on the other is overcut" {
   expect verdict_after(Cut { ..level_nape, view: :back, length: 100, tilt: 20 }) is :overcut(_)
 }
 
-test "a verdict gives the worst strand's error" (goal: Cut, made: Cut) {
+test "a verdict gives the worst strand's error" (goal: AllowedCut, made: Cut) {
   (target, hair) = (Target.new([goal]), Hair.uncut().after(Cut { ..made, section: goal.section }))
   var errors = List<Int>()
   for strand, length in hair.lengths { errors.push(length - target.goal.hair.lengths[strand]) }

@@ -165,6 +165,7 @@ fn warning(app: App) -> Text {
 
 table refusal_warning(reason: Refusal) -> Str {
   :unseen_lift => "This lift can't be seen from here. Press v to turn the head."
+  :too_steep   => "This line is too steep to cut at this length. Tilt it less."
 }
 
 fn key_line(keys: [(Text, Text)]) {

@@ -19,6 +19,9 @@ const unseen_notice = "Not cut: turn the head to see the lift."
 const steep_warning = "This line is too steep to cut at this length. Tilt it less."
 const steep_notice = "Not cut: the line is too steep."
 
+// Crown in the side view, hanging, with the line at 16.0 cm and tilted -75°.
+const steep_hold: Text = "3{page_down.repeat(2)}{".".repeat(15)}"
+
 fn draw(edit session: ui.Session, edit app: App) -> tui.Frame {
   session.render((edit provider) => with ui.View = edit provider { show(edit app) })
 }
@@ -122,19 +125,22 @@ test "s does nothing once there's no suggestion" {
 test "the suggestions lead to each style" {
   style = each(Hairstyle.all)
   (app, screen) = typed("t".repeat(Int(style)) + "s\r".repeat(style.steps().size))
+  expect app.work.steps == style.steps()
   expect app.work.hair == app.target.goal.hair
   expect screen.count("✓") == 8 and screen.contains("Every section matches")
 }
 
+// This starts from the hold that the board opens with.
+fn keys_to_hold(cut: Cut) -> Text {
+  "{cut.section.digit()}"
+    + (if cut.view is :back { "v" } else { "" })
+    + up.repeat(cut.lift / 15)
+    + (if cut.length < 100 { left } else { right }).repeat((cut.length - 100).abs() / 5)
+    + (if cut.tilt < 0 { "." } else { "," }).repeat(cut.tilt.abs() / 5)
+}
+
 test "each of a trainer's steps can be set by hand" {
-  for step in each(Hairstyle.all).steps() {
-    keys = "{step.section.digit()}"
-      + (if step.view is :back { "v" } else { "" })
-      + up.repeat(step.lift / 15)
-      + (if step.length < 100 { left } else { right }).repeat((step.length - 100).abs() / 5)
-      + (if step.tilt < 0 { "." } else { "," }).repeat(step.tilt.abs() / 5)
-    expect app_after(keys).hold == step
-  }
+  for step in each(Hairstyle.all).steps() { expect app_after(keys_to_hold(step)).hold == step }
 }
 
 test "there's a warning before an overcut, and no suggestion there after it" {
@@ -279,6 +285,8 @@ fn expect_words(frame: tui.Frame, app: App) {
   // The warning depends only on the hair and the hold, whatever else the board has to say.
   expect screen.contains(app.notice)
   expect screen.contains(unseen_warning) == (app.hold.line() is none and not overcut.has(section))
+  expect screen.contains(steep_warning)
+    == (app.hold.refusal() == :too_steep and not overcut.has(section))
   (least, _) = error_range(app.work.hair.after(app.hold), app.style, section)
   expect screen.contains("Cut no more here.") == overcut.has(section)
   expect screen.contains("Careful") == (least < 0 and not overcut.has(section))
@@ -333,6 +341,7 @@ test "the board is true after any move from each of its warnings" {
     "4{left}{left}",     // This would overcut.
     "4{left}{left}\r",   // This has.
     "5" + up.repeat(6),  // This lift can't be seen.
+    steep_hold,          // This line is too steep.
   )
   expect_true_boards(:bob, (80, 24), [warned, each(Move.all).keys])
 }
@@ -369,15 +378,46 @@ test "in an overcut section, the warning stays and Enter says that the lift can'
 }
 
 test "a line that would meet the measured strand too soon isn't cut" {
-  keys = "3{page_down.repeat(2)}{".".repeat(15)}"
-  (refused, screen) = typed(keys + "\r")
-  expect refused.work.steps.is_empty() and screen.contains("3 Crown +5.8 cm")
-  expect screen.contains(steep_notice) and screen_after(keys).contains(steep_warning)
+  (refused, screen) = typed(steep_hold + "\r")
+  expect refused.work.steps.is_empty() and screen.contains("3 Crown  +5.8 cm")
+  expect screen.contains(steep_notice) and screen_after(steep_hold).contains(steep_warning)
   expect refused.hold == Cut { section: :crown, length: 160, tilt: -75 }
   expect refused.hold.line() is not none
 
   // Half a centimeter further out, the line clears the top of the head.
-  expect screen_after(keys + right).contains("Careful")
+  expect screen_after(steep_hold + right).contains("Careful")
   guide = roots.find_where(root => root.at == Section.crown.guide()) else panic("no guide")
-  expect app_after(keys + right + "\r").work.hair.lengths[guide] == 165
+  expect app_after(steep_hold + right + "\r").work.hair.lengths[guide] == 165
+}
+
+test "a line that meets the measured strand early, or grazes it, is refused in either view" {
+  cut = each(
+    Cut { section: :crown, length: 20, tilt: -45 },
+    Cut { section: :crown, length: 25, tilt: -50 },  // This only grazes it.
+    Cut { section: :left_top, view: :back, length: 160, tilt: 75 },
+    Cut { section: :right_top, view: :back, length: 160, tilt: -75 },
+  )
+  (app, screen) = typed(each("", "tttt") + keys_to_hold(cut) + "\r")
+  expect screen.contains(steep_warning) and screen.contains(steep_notice)
+  expect app.work.hair == Hair.uncut() and app.work.steps.is_empty() and app.hold == cut
+}
+
+test "a steep line that ends the measured strand at its length is cut" {
+  (style_keys, cut, by) = each(
+    ("tttt", Cut { section: :crown, length: 20, tilt: -40 }, "5.7 cm"),
+    ("", Cut { section: :left_top, view: :back, length: 160, tilt: -75 }, "5.0 cm"),
+    ("", Cut { section: :right_top, view: :back, length: 160, tilt: 75 }, "5.0 cm"),
+  )
+  (app, screen) = typed(style_keys + keys_to_hold(cut) + "\r")
+  expect app.work.steps == [cut] and screen.contains("{cut.section.title} is overcut by {by}.")
+}
+
+test "a line is too steep however short the hair is now, and Enter says so where it's overcut" {
+  // The first cut leaves the measured strand half a centimeter long. The second line would meet it
+  // at about three times that.
+  keys = keys_to_hold(Cut { section: :crown, length: 5 }) + "\r{right.repeat(3)}{".".repeat(9)}\r"
+  (app, screen) = typed(keys)
+  expect app.hold == Cut { section: :crown, length: 20, tilt: -45 } and app.work.steps.size == 1
+  expect screen.contains("Cut no more here.") and not screen.contains(steep_warning)
+  expect screen.contains(steep_notice)
 }
