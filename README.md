@@ -47,10 +47,16 @@ describe wrongly. It warns you, and Enter leaves your hair, your card and your h
   The line is still drawn, so tilt it less.
 
 ## What's proved
-- A cut never lengthens a strand, and changes none outside the held section. A held strand is
-  shortened to the first millimeter at which it's across the line, however far out that is, and is
-  otherwise left alone. So a line that it crosses and recrosses within a millimeter can miss it.
-  Where the line and the strand lie is only tested.
+- A cut never lengthens a strand, and changes none outside the held section. Unless the cut is
+  refused, a held strand is shortened to the first millimeter at which it's across the line, however
+  far out that is, and is otherwise left alone. So a line that it crosses and recrosses within a
+  millimeter can miss it. Where the line and the strand lie is only tested.
+- A cut is refused exactly when its view doesn't show the lift, or the measured strand wouldn't first
+  cross the line at the stated length. A cut that takes hair off leaves that strand at the stated
+  length, unless it was shorter already. The line's angle to the hair is only tested.
+- A refused cut changes neither the hair nor the steps, and stays held. No haircut has a refused
+  step, though for a trainer's steps that's checked each time that a style is loaded. The warnings
+  and notices are only tested.
 - Of the board's actions, only a cut, an undo and a new head change the hair or its steps. A cut
   makes the one that's held. Which key does which is only tested.
 - A section is judged overcut exactly when one of its strands is shorter than the target's. It
@@ -58,10 +64,10 @@ describe wrongly. It warns you, and Enter leaves your hair, your card and your h
   is that of the worst strand, and the target is always that of the chosen style.
 - The strands that count as overcut are exactly those shorter than the target's, so a section has
   one just when it's judged overcut. Drawing the marks and showing the verdicts are only tested.
-- A suggested cut is one of the trainer's steps. It's never in an overcut section, always takes
-  something off, and takes no hair that the target needs. There's a suggestion whenever some section
-  is too long and isn't overcut. Holding it sets up exactly that cut. The order of the suggestions
-  and their wording are only tested.
+- A suggested cut is one of the trainer's steps. It's never refused or in an overcut section, always
+  takes something off, and takes no hair that the target needs. There's a suggestion whenever some
+  section is too long and isn't overcut. Holding it sets up exactly that cut. The order of the
+  suggestions and their wording are only tested.
 - A haircut's steps gain each cut that took hair off, and undo removes the last. Repeating them on a
   new head gives the same hair. Putting them on the card is only tested.
 
@@ -69,9 +75,11 @@ These cover the calls that finish. Nothing proves that the program can't panic.
 
 ## What's only tested
 - **The geometry.** At each of the 13 lifts, every strand is measured to see that it keeps its
-  length, is taut and stays outside the skull. The line is compared with a separate calculation for
-  every hold that the keys can reach. For chosen and generated cuts, each held strand is followed
-  to see that it ends at the line or never meets it. Each strand's section is tested too.
+  length, is taut and stays outside the skull. The line, and whether it's refused, are compared with
+  a separate calculation for every hold that the keys can reach. At every lift and tilt, a step's
+  angle is measured in three dimensions, from the way that the hair is combed. For chosen and
+  generated cuts, each held strand is followed to see that it ends at the line or never meets it.
+  Each strand's section is tested too.
 - **The pictures.** For chosen and generated haircuts, they're read back from their braille, and
   compared with the strands, the line and the marks to within one dot. A strand that's hidden
   behind others can't be checked that way.
@@ -84,4 +92,5 @@ These cover the calls that finish. Nothing proves that the program can't panic.
 
 ## What's checked at run time
 Ranges and indexes that the compiler couldn't prove safe, and a few assumptions of the geometry and
-the drawing, such as that no hair is pulled straight into the skull.
+the drawing, such as that no hair is pulled straight into the skull. Also that none of a trainer's
+steps would be refused.

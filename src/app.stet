@@ -96,6 +96,14 @@ pub fn App.snip(edit self) {
   claim @work.hair == (old @work.hair).after(old @hold)
   claim @work.steps == old @work.steps + if @work.hair == old @work.hair { [] } else { [old @hold] }
 
+  // A refused cut changes neither the hair nor the card, and stays held so that it can be
+  // corrected.
+  claim if (old @hold).refusal() is not none {
+    @work.hair == old @work.hair and @work.steps == old @work.steps
+  }
+
+  claim @hold == old @hold
+
   if not @work.add(@hold) { @notice = why_nothing_was_cut(@hold.refusal()) }
 }
 

@@ -119,6 +119,10 @@ pub fn Cut.crossing(self, root: Root) -> Length? {
 
 // A steep line can meet the guide early, where it's lying on the scalp, or only graze it there.
 pub fn Cut.refusal(self) -> Refusal? {
+  // Lifted hair is cut only in the view that shows the lift, and that reason comes first.
+  claim (result == :unseen_lift)
+    == (0 < @lift < 180 and (@view is :side) != (@section is :nape | :back | :crown | :fringe))
+
   // A cut is allowed just when it would end its guide at the stated length.
   claim (result is none) == (@crossing(@section.guide_root()) == @length)
 

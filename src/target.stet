@@ -94,8 +94,8 @@ pub fn Target.suggest(self, hair: Hair) -> Cut? {
     }
   }
 
-  // It's one of the trainer's own steps.
-  claim if result is some(cut) { @goal.steps.has(cut) }
+  // It's one of the trainer's own steps, and the board won't refuse it.
+  claim if result is some(cut) { @goal.steps.has(cut) and cut.refusal() is none }
 
   // There's a suggestion for as long as some section is merely too long.
   claim if result is none {
