@@ -1,16 +1,12 @@
 # Notes
 
 ## Open questions
-- **How big is an "area", and how much shorter is "shorter"?** The spec doesn't say. Here an area is
-  one of the eight sections, and it's overcut as soon as one strand is a millimeter short.
-- **What is the lifting angle measured from?** Schools differ. Here it's from natural fall: 0° hangs,
-  90° is level with the floor and 180° is straight up. It isn't measured from the scalp.
-- **Where do target styles come from?** The spec gives none, and no way to add one. They're built
-  in, and a trainer should check them against the chain's own.
-- **Should a card remember the target that each step was cut for?** Here it doesn't, so a perfect
-  blunt bob, then `t` and `q`, prints as an A-line bob with steps marked "Don't copy this".
-- **Should a lesson be saved?** Here it's lost after Ctrl-C, a closed terminal, or a card that can't
-  be written, as on a full disk.
+- **What is a tilt measured from where the hair is still lying on the scalp?** Here it's from the way
+  that the section is combed, which is how the hair runs once it has left the scalp. So "Crown, side
+  view, lift 0°, 2.0 cm, square to the hair" is a level line, though the strand there slopes by 43°.
+  Rule 7 could be read to forbid that, but the owner's own case cuts at that spot, tilted -40°. It
+  affects 7,795 of the 233,696 holds that are allowed, and none of the trainer's steps. The board
+  could refuse them, or the card could word them differently.
 
 ## Rules that must always hold
 1. A cut never makes hair longer.
@@ -26,6 +22,9 @@
 9. The board never suggests a cut that it would refuse.
 
 ## Other rules
+- An area is one of the eight sections, and it's overcut as soon as one strand is a millimeter short.
+- Lift is measured from natural fall, and not from the scalp.
+- The styles are built in, and there's no way to add one.
 - The skull is a sphere 18 cm across, on a stand. Hair has no thickness, and the ears, face and neck
   don't hold it up.
 - A new head has level hair to below the chin, and a fringe to the nose.
@@ -47,7 +46,9 @@
 - The keys reach every hold, and the board never turns the head or moves the line to avoid a refusal.
   No picture shows hair coming off for a refused cut.
 - A notice that a key did nothing shows below any warning, until the next key.
-- The card judges every step against the target that's chosen when it's shown or printed.
+- The card judges every step against the target in its title, which is the one that's chosen when
+  it's shown or printed.
 - Suggestions are the trainer's own steps, in the trainer's order.
 - Undo isn't a cut: it brings the hair back, and takes the step off the card.
-- Nothing is saved between runs. No card is printed after Ctrl-C, or if nothing was cut.
+- A lesson isn't saved, so it's lost after Ctrl-C, a closed terminal, or a card that can't be written.
+  No card is printed after Ctrl-C, or if nothing was cut.

@@ -21,7 +21,7 @@ Enter until every section has a ✓.
 | `v` | Turn between the side and back views |
 | ↑ ↓ | Lift or lower it by 15°. 0° hangs, 90° is level and 180° is straight up |
 | ← → | Move the line 5 mm toward the roots or the ends. With Shift, or by PgUp and PgDn, 3 cm |
-| `,` `.` | Tilt the line 5° counterclockwise (+) or clockwise (-) |
+| `,` `.` | Tilt the line 5° counterclockwise (+) or clockwise (-), from square to the way that the hair is combed |
 | Enter | Cut |
 | `s` | Hold the suggested cut, without making it |
 | `u`, `n` | Undo a cut, or start on a new head |
