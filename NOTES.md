@@ -1,12 +1,7 @@
 # Notes
 
 ## Open questions
-- **What is a tilt measured from where the hair is still lying on the scalp?** Here it's from the way
-  that the section is combed, which is how the hair runs once it has left the scalp. So "Crown, side
-  view, lift 0°, 2.0 cm, square to the hair" is a level line, though the strand there slopes by 43°.
-  Rule 7 could be read to forbid that, but the owner's own case cuts at that spot, tilted -40°. It
-  affects 7,795 of the 233,696 holds that are allowed, and none of the trainer's steps. The board
-  could refuse them, or the card could word them differently.
+None.
 
 ## Rules that must always hold
 1. A cut never makes hair longer.
@@ -16,15 +11,19 @@
 4. A section with any hair shorter than the target is marked as overcut, and no other is.
 5. I'm never told to cut an overcut section, and a suggested cut never overcuts anything.
 6. My card lists the cuts that I made, in order, and repeating them gives the same haircut.
-7. Every step on a card is true as worded: the line has the stated angle to the hair itself, and
-   crosses the measured strand first at the stated length.
+7. Every step on a card is true as worded: the line has the stated angle to the way that the hair is
+   combed, even where it's lying on the scalp, and crosses the measured strand first at the stated
+   length.
 8. A refused cut changes neither my hair nor my card.
 9. The board never suggests a cut that it would refuse.
+10. Reopening a lesson gives exactly the steps and hair that were last saved. However the program
+    stops, the file holds one whole save.
+11. No file brings in a cut that I couldn't make by the keys, and a rejected file is left untouched.
+12. From a new head, following the suggestions matches any target, and never overcuts.
 
 ## Other rules
 - An area is one of the eight sections, and it's overcut as soon as one strand is a millimeter short.
 - Lift is measured from natural fall, and not from the scalp.
-- The styles are built in, and there's no way to add one.
 - The skull is a sphere 18 cm across, on a stand. Hair has no thickness, and the ears, face and neck
   don't hold it up.
 - A new head has level hair to below the chin, and a fringe to the nose.
@@ -50,5 +49,18 @@
   it's shown or printed.
 - Suggestions are the trainer's own steps, in the trainer's order.
 - Undo isn't a cut: it brings the hair back, and takes the step off the card.
-- A lesson isn't saved, so it's lost after Ctrl-C, a closed terminal, or a card that can't be written.
-  No card is printed after Ctrl-C, or if nothing was cut.
+- No card is printed after Ctrl-C, or if nothing was cut. So `--card` prints nothing for an empty
+  lesson, and exits with 0.
+- Without `--lesson`, my steps are lost after Ctrl-C, a closed terminal, or a card that can't be
+  written.
+- A file is UTF-8, and may have a byte-order mark and spaces around a step. Otherwise the wording is
+  exact, so `nape` and `6 cm` are rejected. Blank lines count in a line's number.
+- A mistake in the options is reported first, then one in the target's file, then the lesson's.
+- A save rewrites the whole file in the board's wording, without blank lines. It holds only steps,
+  and not the target. If something else changes the file meanwhile, the last save wins.
+- A save that failed is tried again at the next change of steps, a new head or `q`, but not at
+  Ctrl-C. "NOT SAVED" and the reason have the bottom row, on the card and the help too.
+- With no target, `s` does nothing and isn't listed, and the third picture doesn't show the held cut.
+- Partings run midway between the roots of two sections, on the near half of the head. The hairline
+  isn't drawn, and cards have no partings.
+- Ctrl-C quits even while the help is showing. Any other key, including `q`, only closes it.
