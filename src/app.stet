@@ -1,16 +1,11 @@
 // The state of the board, and what the trainee can do to it. This knows nothing about the screen.
 import ./card
-import ./cut { Cut, Refusal, max_length, max_tilt }
+import ./cut { Cut, Refusal, length_step, lift_step, max_length, max_tilt, tilt_step }
 import ./hair { Hair }
 import ./haircut { Haircut }
 import ./hairstyle { Hairstyle }
 import ./head { Section }
 import ./target { Target, Verdict }
-
-// How far one press of a key moves the hair or the line.
-pub const lift_step = 15
-pub const length_step = 5
-pub const tilt_step = 5
 
 pub type Screen = board | confirming_new_head | card(List<Text>)
 

@@ -14,6 +14,11 @@ pub type Tilt = Int where -max_tilt <= it <= max_tilt
 
 pub const max_tilt = 75
 
+// How far one press of a key moves the hair or the line.
+pub const lift_step = 15
+pub const length_step = 5
+pub const tilt_step = 5
+
 pub type View = side | back
 
 // A place in a drawing, in millimeters to the right of the skull's middle and above it.

@@ -25,3 +25,21 @@ pub type FewCuts = List<AllowedCut> where it.size <= 6
 pub fn view_of_lift(section: Section) -> View {
   if section is :nape | :back | :crown | :fringe { :side } else { :back }
 }
+
+// A trainer's own style, as its file has it and as cuts.
+pub const pixie_text: Text = """
+  Nape, side view: lift 45°, line at 3.5 cm, tilt +10°
+  Back, side view: lift 90°, line at 6.0 cm, tilt 0°
+  Left side, back view: lift 90°, line at 5.0 cm, tilt -15°
+
+  """
+
+pub const pixie: List<Cut> = [
+  Cut { section: :nape, lift: 45, length: 35, tilt: 10 },
+  Cut { section: :back, lift: 90, length: 60 },
+  Cut { section: :left_side, view: :back, lift: 90, length: 50, tilt: -15 },
+]
+
+// The same file after an edit on Windows, by someone who couldn't find the ° key.
+pub const edited_pixie_text: Text =
+  "\r\n" + pixie_text.trim_end().replace("\n", "\r\n").replace("°", "").replace("+", "")
