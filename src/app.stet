@@ -1,20 +1,24 @@
 // The state of the board, and what the trainee can do to it. This knows nothing about the screen.
+import ./aim { Aim }
 import ./card
 import ./cut { Cut, Refusal, length_step, lift_step, max_length, max_tilt, tilt_step }
 import ./hair { Hair }
 import ./haircut { Haircut }
-import ./hairstyle { Hairstyle }
 import ./head { Section }
 import ./target { Target, Verdict }
+
+const first_hold = Cut { section: :nape, length: 100 }
 
 pub type Screen = board | confirming_new_head | card(List<Text>)
 
 pub type App {
-  pub readonly style: Hairstyle,
+  pub readonly aim: Aim,
+  // What the board opened with, which changing the target comes back around to.
+  first_aim: Aim,
   pub readonly target: Target,
   pub readonly work: Haircut,
   // The cut that the scissors would make now.
-  pub readonly hold: Cut = Cut { section: :nape, length: 100 },
+  pub readonly hold: Cut = first_hold,
   // Why the last key did nothing. The next key clears it.
   pub notice: Text = "",
   pub screen: Screen = :board,
@@ -23,25 +27,25 @@ pub type App {
   claim not (@hold.section is :fringe and @hold.view is :back)
 
   // The hair is judged against the style that's named.
-  claim @target.goal.steps == @style.steps()
+  claim @target.goal.steps == @aim.steps()
 
   // Lifting hair, dropping it or changing the target leaves the haircut as it is.
   claim every method except [snip, undo, start_over] {
     @work.hair == old @work.hair and @work.steps == old @work.steps
   }
 
-pub fn App.new(style: Hairstyle) -> App {
-  claim result.style == style and result.work.steps.is_empty()
+pub fn App.new(aim: Aim) -> App {
+  claim result.aim == aim and result.work.steps.is_empty()
 
-  App { style, target: Target.new(style.steps()), work: Haircut.new([]) }
+  App { aim, first_aim: aim, target: Target.new(aim.steps()), work: Haircut.new([]) }
 }
 
 pub fn App.verdict(self, section: Section) -> Verdict { @target.judge(@work.hair, section) }
 
 // The hair stays as it is, to be judged against the new target.
 pub fn App.next_style(edit self) {
-  @style = @style.next()
-  @target = Target.new(@style.steps())
+  @aim = @aim.next(@first_aim)
+  @target = Target.new(@aim.steps())
 }
 
 // The lift and the line stay as they are, since neighboring sections are often cut alike.
@@ -120,9 +124,11 @@ pub fn App.undo(edit self) {
 }
 
 pub fn App.start_over(edit self) {
-  claim @work.hair == Hair.uncut() and @work.steps.is_empty() and @style == old @style
+  claim @work.hair == Hair.uncut() and @work.steps.is_empty() and @aim == old @aim
 
-  self = App.new(@style)
+  @work = Haircut.new([])
+  @hold = first_hold
+  @screen = :board
 }
 
-pub fn App.card(self) -> List<Text> { card.lines(@style.title, @work, @target) }
+pub fn App.card(self) -> List<Text> { card.lines(@aim.title(), @work, @target) }

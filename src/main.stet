@@ -5,20 +5,27 @@
 import cli
 import io
 import screen_io { ScreenIo }
+import system
 import terminal
 import extra/term_ui as ui
+import ./aim { Aim }
 import ./app { App }
 import ./card
 import ./hairstyle { Hairstyle }
+import ./lesson { Lesson }
 import ./view
 
 // Lift sections of hair from a drawn head, cut them, and see how they fall.
 data Options {
-  style: Hairstyle = :bob,  // the first target
-  card: Bool,               // print the trainer's card for that style, with no board
-}
+  style: Hairstyle?,  // the first target, which is bob by default
+  target: cli.File?,  // aim for the haircut that this file's steps make
+  card: Bool,         // print the trainer's card for the target, with no board
+} where style is none or target is none, "--style and --target can't be used together"
 
 Options is cli.Cli { style as "--style" }
+
+// Why a file can't be used. The message begins with its name.
+type BadFile { message: Text }
 
 // How long the program has to finish after a signal such as SIGTERM.
 const time_to_stop = 5s
@@ -46,11 +53,31 @@ fn print_card(lines: [Text]) -> u8 {
   0
 }
 
-fn main() -> u8 {
+fn parse_file(file: cli.File, contents: [u8]) -> Lesson {
+  lesson.parse(contents) catch bad {
+    fail BadFile { message: "{file.text()}, line {bad.number}: {bad.problem.reason}" }
+  }
+}
+
+fn first_aim(options: Options) -> Aim {
+  file = options.target else return :built_in(options.style else :bob)
+  contents = io.read(file.path()) catch e { fail BadFile { message: e.unquoted() } }
+  taught = parse_file(file, contents)
+  if taught.haircut.steps.is_empty() {
+    fail BadFile { message: "{file.text()}: a target needs at least one step" }
+  }
+
+  :from_file(aim.title_of(file.setting().path_text()), taught)
+}
+
+pub fn main() -> u8 {
   options = cli.read<Options>("haircut") catch e { return cli.report(e) }
-  var app = App.new(options.style)
+  var app = App.new(first_aim(options)) catch bad {
+    return io.report(1, "haircut: {system.unquoted_line(bad.message)}")
+  }
+
   if options.card {
-    return print_card(card.lines(app.style.title, app.target.goal, app.target))
+    return print_card(card.lines(app.aim.title(), app.target.goal, app.target))
   }
 
   // The board stays on the terminal even if the card is going to a file or a printer.

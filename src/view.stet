@@ -100,7 +100,7 @@ fn pictures(app: App) {
       diagram.fallen(hair, target, hold.camera(), columns, rows, pending: hold)
     })
 
-    picture("Target: {app.style.title}", :fill, (columns, rows) => {
+    picture("Target: {app.aim.title()}", :fill, (columns, rows) => {
       diagram.fallen(target.goal.hair, target, hold.camera(), columns, rows)
     })
   })

@@ -1,10 +1,13 @@
 // A Session runs the view with no terminal.
+import ./aim { Aim }
 import ./cut { Cut }
 import ./drawing { Glyph, glyphs }
 import ./hair { Hair }
 import ./haircut { Haircut }
 import ./hairstyle { Hairstyle }
 import ./head { roots }
+import ./lesson
+import ./practice { pixie, pixie_text }
 
 const up = "\x1b[A"
 const down = "\x1b[B"
@@ -29,8 +32,8 @@ fn draw(edit session: ui.Session, edit app: App) -> tui.Frame {
 fn render(edit session: ui.Session, edit app: App) -> Text { draw(edit session, edit app).text() }
 
 // The state and the screen after these keys are typed on a standard terminal.
-fn typed(keys: Str) -> (App, Text) {
-  var app = App.new(:bob), session = ui.Session.new((80, 24))
+fn typed(keys: Str, aim: Aim = :built_in(:bob)) -> (App, Text) {
+  var app = App.new(aim), session = ui.Session.new((80, 24))
   session.send_keys(keys)
   screen = render(edit session, edit app)
   (app, screen)
@@ -107,7 +110,7 @@ test "t changes the target, and the same hair is judged again" {
   expect screen_after("").contains("Target: Blunt bob")
   screen = screen_after(left.repeat(5) + "\rtttt")
   expect screen.contains("Target: Layered crop") and not screen.contains("OVERCUT")
-  expect app_after("ttttt").style == :bob
+  expect app_after("ttttt").aim == :built_in(:bob)
 }
 
 test "s holds the suggested cut, and doesn't make it" {
@@ -172,7 +175,7 @@ test "a new head needs a yes, and keeps the target" {
   expect app_after("ts\rn\ru{each("n", "\x1b")}").work.steps.size == 1
   app = app_after("ts\rny")
   expect app.work.hair == Hair.uncut() and app.work.steps.is_empty()
-  expect app.style == :a_line and app.screen == :board
+  expect app.aim == :built_in(:a_line) and app.screen == :board
 }
 
 test "c shows the card, which scrolls, and leaves out a cut that was undone" {
@@ -192,7 +195,7 @@ test "no keys break the board at any size, and only undo or a new head brings ha
   columns: u8,
   rows: u8,
 ) {
-  var app = App.new(:crop), session = ui.Session.new((Int(columns), Int(rows) / 4))
+  var app = App.new(:built_in(:crop)), session = ui.Session.new((Int(columns), Int(rows) / 4))
   _ = render(edit session, edit app)
   for choice in choices {
     before = copy app.work.hair.lengths
@@ -233,18 +236,18 @@ fn panels(frame: tui.Frame) -> List<List<List<Glyph>>> {
 }
 
 fn expect_pictures(frame: tui.Frame, app: App) {
-  (hair, hold, goal) = (app.work.hair, app.hold, Haircut.new(app.style.steps()).hair)
-  [held, falling, aim] = panels(frame) else panic("there aren't three pictures")
-  expect frame.text().contains("Target: {app.style.title}")
+  (hair, hold, goal) = (app.work.hair, app.hold, Haircut.new(app.aim.steps()).hair)
+  [held, falling, third] = panels(frame) else panic("there aren't three pictures")
+  expect frame.text().contains("Target: {app.aim.title()}")
   expect held == glyphs(diagram.held(hair, app.target, hold, held[0].size, held.size))
   expect falling
     == glyphs(diagram.fallen(hair, app.target, hold.camera(), falling[0].size, falling.size, hold))
-  expect aim == glyphs(diagram.fallen(goal, app.target, hold.camera(), aim[0].size, aim.size))
+  expect third == glyphs(diagram.fallen(goal, app.target, hold.camera(), third[0].size, third.size))
 }
 
 // The least and the most that a section's strands are too long by.
-fn error_range(hair: Hair, style: Hairstyle, section: Section) -> (Int, Int) {
-  goal = Haircut.new(style.steps()).hair
+fn error_range(hair: Hair, aim: Aim, section: Section) -> (Int, Int) {
+  goal = Haircut.new(aim.steps()).hair
   var errors = List<Int>()
   for strand, root in roots {
     if root.section == section { errors.push(hair.lengths[strand] - goal.lengths[strand]) }
@@ -265,7 +268,7 @@ fn expect_words(frame: tui.Frame, app: App) {
   screen = frame.text().words().list().join(" ")
   var unfinished = List<Section>(), overcut = List<Section>()
   for section in Section.all {
-    (least, most) = error_range(app.work.hair, app.style, section)
+    (least, most) = error_range(app.work.hair, app.aim, section)
     if least < 0 { overcut.push(section) } else if most > 5 { unfinished.push(section) }
     verdict = if least < 0 { "OVERCUT" } else if most > 5 { "+{in_centimeters(most)}" } else { "✓" }
     expect screen.contains("{Int(section) + 1} {section.title} {verdict} ")
@@ -287,7 +290,7 @@ fn expect_words(frame: tui.Frame, app: App) {
   expect screen.contains(unseen_warning) == (app.hold.line() is none and not overcut.has(section))
   expect screen.contains(steep_warning)
     == (app.hold.refusal() == :too_steep and not overcut.has(section))
-  (least, _) = error_range(app.work.hair.after(app.hold), app.style, section)
+  (least, _) = error_range(app.work.hair.after(app.hold), app.aim, section)
   expect screen.contains("Cut no more here.") == overcut.has(section)
   expect screen.contains("Careful") == (least < 0 and not overcut.has(section))
   if least < 0 and not overcut.has(section) {
@@ -296,8 +299,8 @@ fn expect_words(frame: tui.Frame, app: App) {
 }
 
 // Types each of these in turn, and checks the whole board after each.
-fn expect_true_boards(style: Hairstyle, size: (Int, Int), moves: [Text]) {
-  var app = App.new(style), session = ui.Session.new(size)
+fn expect_true_boards(aim: Aim, size: (Int, Int), moves: [Text]) {
+  var app = App.new(aim), session = ui.Session.new(size)
   for keys in moves {
     session.send_keys(keys)
     frame = draw(edit session, edit app)
@@ -313,7 +316,7 @@ test "the board is true at each step of a lesson with one section overcut" {
     moves.extend(if at == mistake { ["s{left}", "\r"] } else { ["s", "\r"] })
   }
 
-  expect_true_boards(style, (80, 24), moves + ["s", "u", "t"])
+  expect_true_boards(:built_in(style), (80, 24), moves + ["s", "u", "t"])
 }
 
 // Some of these are several keys, so that a short list of them gets somewhere.
@@ -343,14 +346,14 @@ test "the board is true after any move from each of its warnings" {
     "5" + up.repeat(6),  // This lift can't be seen.
     steep_hold,          // This line is too steep.
   )
-  expect_true_boards(:bob, (80, 24), [warned, each(Move.all).keys])
+  expect_true_boards(:built_in(:bob), (80, 24), [warned, each(Move.all).keys])
 }
 
 type Moves = List<Move> where it.size <= 24
 
 test "the board is true after any keys" (style: Hairstyle, is_large: Bool, moves: Moves) {
   size = if is_large { (131, 41) } else { (80, 24) }
-  expect_true_boards(style, size, moves.map(move => move.keys))
+  expect_true_boards(:built_in(style), size, moves.map(move => move.keys))
 }
 
 test "hair that's lifted toward the viewer isn't cut until the head is turned" {
@@ -420,4 +423,45 @@ test "a line is too steep however short the hair is now, and Enter says so where
   expect app.hold == Cut { section: :crown, length: 20, tilt: -45 } and app.work.steps.size == 1
   expect screen.contains("Cut no more here.") and not screen.contains(steep_warning)
   expect screen.contains(steep_notice)
+}
+
+fn house_pixie() -> Aim { :from_file("House pixie", lesson.parse(pixie_text)) }
+
+test "a file's target is judged and suggested as a built-in style is" {
+  (_, screen) = typed("", house_pixie())
+  expect screen.contains("Target: House pixie") and screen.count("✓") == 5
+  for verdict in ["Nape +11.6 cm", "Back +15.7 cm", "Left side +17.6 cm"] {
+    expect screen.contains(verdict)
+  }
+
+  (app, finished) = typed("s\r".repeat(3), house_pixie())
+  expect finished.count("✓") == 8 and app.work.steps == pixie
+  expect typed("4\r", house_pixie()).1.contains("Fringe is overcut by 3.8 cm.")
+}
+
+test "t goes from a file's target around the built-in styles, and back even after a new head" {
+  expect typed("t", house_pixie()).1.contains("Target: Blunt bob")
+  expect typed("ttttt", house_pixie()).1.contains("Target: Layered crop")
+  expect typed(each("tttttt", "tts\rnytttt"), house_pixie()).1 == typed("", house_pixie()).1
+}
+
+// Wherever this leaves the hair, it's a style that a trainer could have saved.
+fn invented(moves: Moves) -> Aim {
+  steps = app_after(moves.map(move => move.keys + "\r").join("")).work.steps
+  :from_file("Invented", lesson.parse(lesson.text(steps)))
+}
+
+test "the board is true for any file's target" (inventing: Moves, moves: Moves) {
+  expect_true_boards(invented(inventing), (80, 24), moves.map(move => move.keys))
+}
+
+test "following the suggestions matches any file's target, and never overcuts" (inventing: Moves) {
+  var app = App.new(invented(inventing)), session = ui.Session.new((80, 24))
+  for _ in app.aim.steps() {
+    session.send_keys("s")
+    if render(edit session, edit app).contains("Suggested:") { session.send_keys("\r") }
+    expect not render(edit session, edit app).contains("OVERCUT")
+  }
+
+  expect render(edit session, edit app).count("✓") == 8
 }

@@ -1,0 +1,45 @@
+// What the trainee is aiming for.
+import printf
+import ./cut { Cut }
+import ./hairstyle { Hairstyle }
+import ./lesson { Lesson }
+
+pub type Aim = built_in(Hairstyle) | from_file(title: Text, Lesson)
+
+pub fn Aim.title(self) -> Text {
+  match self {
+    :built_in(style) => style.title
+    :from_file(title, _) => title
+  }
+}
+
+pub fn Aim.steps(self) -> List<Cut> {
+  match self {
+    :built_in(style) => style.steps()
+    :from_file(_, taught) => taught.haircut.steps
+  }
+}
+
+// Goes around the built-in styles. If `first` isn't one of them, it comes after the last.
+pub fn Aim.next(self, first: Aim) -> Aim {
+  match self {
+    :built_in(style) if style.next() is :bob and first is not :built_in(_) => first
+    :built_in(style) => :built_in(style.next())
+    :from_file(_, _) => :built_in(:bob)
+  }
+}
+
+// A file's name, without its folder or its last extension.
+pub fn title_of(path: Str) -> Text {
+  name = path.cut_last('/').1 else path
+  (stem, _) = name.cut_last('.')
+  printf.replace_control_chars(if stem.is_empty() { name } else { stem })
+}
+
+test title_of {
+  "styles/House pixie.txt" => "House pixie"
+  "/v1.2/pixie"            => "pixie"
+  "pixie.v2.txt"           => "pixie.v2"
+  "../.pixie"              => ".pixie"
+  "two\nlines.txt"         => "two\u{fffd}lines"
+}
