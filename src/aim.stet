@@ -3,29 +3,34 @@ import printf
 import ./cut { Cut }
 import ./hairstyle { Hairstyle }
 import ./lesson { Lesson }
+import ./target { Target }
 
-pub type Aim = built_in(Hairstyle) | from_file(title: Text, Lesson)
+pub type Aim = built_in(Hairstyle) | from_file(title: Text, Lesson) | no_target
 
 pub fn Aim.title(self) -> Text {
   match self {
     :built_in(style) => style.title
     :from_file(title, _) => title
+    :no_target => "No target"
   }
 }
 
-pub fn Aim.steps(self) -> List<Cut> {
+pub fn Aim.steps(self) -> List<Cut>? {
   match self {
     :built_in(style) => style.steps()
     :from_file(_, taught) => taught.haircut.steps
+    :no_target => none
   }
 }
+
+pub fn Aim.target(self) -> Target? { Target.new(try @steps()) }
 
 // Goes around the built-in styles. If `first` isn't one of them, it comes after the last.
 pub fn Aim.next(self, first: Aim) -> Aim {
   match self {
     :built_in(style) if style.next() is :bob and first is not :built_in(_) => first
     :built_in(style) => :built_in(style.next())
-    :from_file(_, _) => :built_in(:bob)
+    :from_file(_, _) | :no_target => :built_in(:bob)
   }
 }
 

@@ -15,7 +15,7 @@ pub type App {
   pub readonly aim: Aim,
   // What the board opened with, which changing the target comes back around to.
   first_aim: Aim,
-  pub readonly target: Target,
+  pub readonly target: Target?,
   pub readonly work: Haircut,
   // The cut that the scissors would make now.
   pub readonly hold: Cut = first_hold,
@@ -27,7 +27,7 @@ pub type App {
   claim not (@hold.section is :fringe and @hold.view is :back)
 
   // The hair is judged against the style that's named.
-  claim @target.goal.steps == @aim.steps()
+  claim @target?.goal.steps == @aim.steps()
 
   // Lifting hair, dropping it or changing the target leaves the haircut as it is.
   claim every method except [snip, undo, start_over] {
@@ -37,15 +37,17 @@ pub type App {
 pub fn App.new(aim: Aim) -> App {
   claim result.aim == aim and result.work.steps.is_empty()
 
-  App { aim, first_aim: aim, target: Target.new(aim.steps()), work: Haircut.new([]) }
+  App { aim, first_aim: aim, target: aim.target(), work: Haircut.new([]) }
 }
 
-pub fn App.verdict(self, section: Section) -> Verdict { @target.judge(@work.hair, section) }
+pub fn App.verdict(self, section: Section) -> Verdict? { @target?.judge(@work.hair, section) }
+
+pub fn App.suggestion(self) -> Cut? { (try @target).suggest(@work.hair) }
 
 // The hair stays as it is, to be judged against the new target.
 pub fn App.next_style(edit self) {
   @aim = @aim.next(@first_aim)
-  @target = Target.new(@aim.steps())
+  @target = @aim.target()
 }
 
 // The lift and the line stay as they are, since neighboring sections are often cut alike.
@@ -58,9 +60,9 @@ fn in_sight(cut: Cut) -> Cut {
 // This only sets the cut up. The trainee looks at it, and makes it herself.
 pub fn App.hold_suggestion(edit self) {
   // Turning the head would make it a different cut, which might overcut.
-  claim @hold == (@target.suggest(@work.hair) else old @hold)
+  claim @hold == (@suggestion() else old @hold)
 
-  if @target.suggest(@work.hair) is some(step) { @hold = in_sight(step) }
+  if @suggestion() is some(step) { @hold = in_sight(step) }
 }
 
 pub fn App.choose_next(edit self, steps: Int) {
@@ -72,10 +74,7 @@ pub fn App.turn_head(edit self) {
     return @notice.add("The fringe can't be seen from the back.")
   }
 
-  @hold.view = match @hold.view {
-    :side => :back
-    :back => :side
-  }
+  @hold.view = @hold.view.other()
 }
 
 // These three stop at the ends of their ranges.

@@ -1,4 +1,4 @@
-// The teaching card: each step with its diagram, and then how the result compares with the target.
+// The teaching card: each step with its diagram, and then how the result compares with any target.
 // It's plain text, so that it can be printed.
 import extra/tui { Frame }
 import ./cut { Camera, Cut }
@@ -15,7 +15,7 @@ const step_rows = 10
 const result_columns = width / 3
 const result_rows = 16
 
-pub fn lines(title: Str, work: Haircut, target: Target) -> List<Text> {
+pub fn lines(title: Str, work: Haircut, target: Target?) -> List<Text> {
   var card: List<Text> = [
     "TEACHING CARD: {title}, {work.steps.size.with_noun("step", "steps")}",
     "=".repeat(width),
@@ -34,13 +34,14 @@ pub fn lines(title: Str, work: Haircut, target: Target) -> List<Text> {
   card.extend(["", "RESULT", "-".repeat(width)])
   card.append(result_pictures(work.hair, target))
   for section in Section.all {
-    card.push("{section.title.pad_end(12)}{words.verdict(target.judge(work.hair, section))}")
+    verdict = target?.judge(work.hair, section) else continue
+    card.push("{section.title.pad_end(12)}{words.verdict(verdict)}")
   }
 
   card
 }
 
-fn instructions(number: Int, step: Cut, target: Target) -> List<Text> {
+fn instructions(number: Int, step: Cut, target: Target?) -> List<Text> {
   var told: List<Text> = [
     "",
     "STEP {number}: {step.section.title}",
@@ -51,7 +52,7 @@ fn instructions(number: Int, step: Cut, target: Target) -> List<Text> {
   ]
 
   // Someone else may follow this card, so it mustn't pass on a mistake unmarked.
-  if target.judge(Hair.uncut().after(step), step.section) is :overcut(by) {
+  if target?.judge(Hair.uncut().after(step), step.section) is some(:overcut(by)) {
     told.extend(["", "× Don't copy this: it overcuts by {words.centimeters(by)}."])
   }
 
@@ -64,7 +65,7 @@ table viewpoint(camera: Camera) -> Str {
   :right => "right side"
 }
 
-fn result_pictures(hair: Hair, target: Target) -> List<Text> {
+fn result_pictures(hair: Hair, target: Target?) -> List<Text> {
   var joined = List<Text>()
   for at, camera in Camera.all {
     picture = diagram.fallen(hair, target, camera, result_columns, result_rows)

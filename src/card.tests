@@ -156,3 +156,15 @@ test "every lift, length and tilt that the keys can reach is read back from a lo
   expect pupil.cuts_on(card.join("\n")) == steps
   expect card.all(line => line.char_count() <= 78)
 }
+
+test "with no target, the card has its steps and pictures, and judges nothing" {
+  work = Haircut.new(attempt)
+  card = lines("No target", work, none)
+  expect card[0] == "TEACHING CARD: No target, 6 steps"
+    and pupil.cuts_on(card.join("\n")) == attempt
+  expect card.all(line => not line.contains("×") and not line.contains("Don't copy"))
+
+  // It's the card of a style that she has matched, without the verdicts at the end.
+  matched = lines("No target", work, Target.new(attempt))
+  expect card == matched[..matched.size - 8]
+}

@@ -42,6 +42,13 @@ pub data Line { through: Spot, direction: Spot }
 // Why a cut can't be made: a card's words for it wouldn't be true.
 pub type Refusal = unseen_lift | too_steep
 
+pub fn View.other(self) -> View {
+  match self {
+    :side => :back
+    :back => :side
+  }
+}
+
 pub fn Camera.project(self, point: Point) -> Spot {
   match self {
     :left => vec2(-point.x, point.z)

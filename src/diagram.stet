@@ -42,7 +42,7 @@ pub fn step(hair: Hair, cut: Cut, columns: Size, rows: Size) -> Frame {
 
 // A step that's being set up, with the numbers of the other sections. While the held one is too
 // long, a dot on each strand shows where the target would have it end.
-pub fn held(hair: Hair, target: Target, cut: Cut, columns: Size, rows: Size) -> Frame {
+pub fn held(hair: Hair, target: Target?, cut: Cut, columns: Size, rows: Size) -> Frame {
   var picture = sketch_step(hair, cut, columns, rows)
   camera = cut.camera()
   for section in Section.all {
@@ -51,14 +51,15 @@ pub fn held(hair: Hair, target: Target, cut: Cut, columns: Size, rows: Size) -> 
     }
   }
 
-  shows_goal = target.judge(hair, cut.section) is :too_long(_)
+  style = target else return picture.frame()
+  shows_goal = style.judge(hair, cut.section) is :too_long(_)
   for (strand, trace) in held_traces(cut) {
-    if target.is_overcut(hair, strand) {
+    if style.is_overcut(hair, strand) {
       trace.draw(edit picture, 0, hair.lengths[strand], :overcut)
     }
 
     if shows_goal {
-      picture.plot(trace.at(target.goal.hair.lengths[strand]), :goal)
+      picture.plot(trace.at(style.goal.hair.lengths[strand]), :goal)
     }
   }
 
@@ -87,7 +88,7 @@ fn sketch_step(hair: Hair, cut: Cut, columns: Size, rows: Size) -> Sketch {
 // If a cut is `pending`, this shows where its strands would end, and what would come off.
 pub fn fallen(
   hair: Hair,
-  target: Target,
+  target: Target?,
   camera: Camera,
   columns: Size,
   rows: Size,
@@ -100,7 +101,7 @@ pub fn fallen(
     if not camera.sees(root.at) { continue }
     trace = Trace { camera, path: Path.hanging(root.at) }
     (length, kept_length) = (hair.lengths[strand], kept.lengths[strand])
-    (ink, end_ink): (Ink, Ink) = if target.is_overcut(hair, strand) {
+    (ink, end_ink): (Ink, Ink) = if target is some(style) and style.is_overcut(hair, strand) {
       (:overcut, :overcut)
     } else if kept_length < length {
       (:held, :held_end)

@@ -83,6 +83,6 @@ test "a target needs a file with steps, and no --style" {
       == failure(1, "blank.txt: a target needs at least one step")
     expect run_command("--target gone.txt") == failure(1, "gone.txt: no such file or folder")
     expect run_command("--target styles --card").exit_code == 1
-    expect run_command("--target '{pixie_file}' --style bob --card").exit_code == 2
+    expect run_command("--target '{pixie_file}' --style {each("bob", "none")}").exit_code == 2
   })
 }

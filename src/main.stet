@@ -15,12 +15,31 @@ import ./hairstyle { Hairstyle }
 import ./lesson { Lesson }
 import ./view
 
+// What --style takes, which is a built-in style or "none".
+data StyleName { style: Hairstyle? }
+
+StyleName is Shown {
+  fn text(self) -> Text { (@style?.name else "none").replace("_", "-") }
+}
+
+StyleName is FromText {
+  misfit = "has to be one of bob, a-line, stacked, long-layers, crop, none"
+
+  fn read(text: Str) -> StyleName? {
+    names = Hairstyle.all.map(style => StyleName { style }) + [StyleName { style: none }]
+    names.first_where(name => name.text() == text)
+  }
+}
+
 // Lift sections of hair from a drawn head, cut them, and see how they fall.
 data Options {
-  style: Hairstyle?,  // the first target, which is bob by default
+  // the first target: bob (the default), a-line, stacked, long-layers, crop or none
+  style: StyleName?,
   target: cli.File?,  // aim for the haircut that this file's steps make
   card: Bool,         // print the trainer's card for the target, with no board
-} where style is none or target is none, "--style and --target can't be used together"
+}
+  where style is none or target is none, "--style and --target can't be used together",
+    not (card and style is some(name) and name.style is none), "--style none has no card of its own"
 
 Options is cli.Cli { style as "--style" }
 
@@ -60,7 +79,8 @@ fn parse_file(file: cli.File, contents: [u8]) -> Lesson {
 }
 
 fn first_aim(options: Options) -> Aim {
-  file = options.target else return :built_in(options.style else :bob)
+  if options.style is some(name) { return :built_in(name.style else return :no_target) }
+  file = options.target else return :built_in(:bob)
   contents = io.read(file.path()) catch e { fail BadFile { message: e.unquoted() } }
   taught = parse_file(file, contents)
   if taught.haircut.steps.is_empty() {
@@ -77,7 +97,8 @@ pub fn main() -> u8 {
   }
 
   if options.card {
-    return print_card(card.lines(app.aim.title(), app.target.goal, app.target))
+    target = app.target else panic("the options rule out a card for no target")
+    return print_card(card.lines(app.aim.title(), target.goal, target))
   }
 
   // The board stays on the terminal even if the card is going to a file or a printer.

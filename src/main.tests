@@ -119,3 +119,16 @@ test "following a trainer's printed card gives her style" {
   Env.arguments = ["--card", "--style", style.name.replace("_", "-")]
   expect main() == 0 and pupil.cuts_on(Stdout.out.utf8_lossy()) == style.steps()
 }
+
+test "--style none has no card of its own" {
+  run_as_written()
+  Env.arguments = ["--style", "none", "--card"]
+  expect main() == 2 and Stdout.out.is_empty()
+}
+
+test "--style none opens the board with no target" {
+  run_as_written()
+  Env.arguments = ["--style", "none"]
+  Stdin.after(1s, "\rq")
+  expect main() == 0 and Stdout.out.contains("TEACHING CARD: No target, 1 step\n")
+}

@@ -2,7 +2,7 @@
 import extra/term_ui as ui
 import extra/tui { Run, Style }
 import ./app { App }
-import ./cut { Refusal }
+import ./cut { Cut, Refusal }
 import ./diagram
 import ./head { Section }
 import ./target { Verdict }
@@ -72,7 +72,7 @@ fn board(edit app: App) {
   ui.label(warning(app), style: Style { color: :yellow })
   ui.label(app.notice, style: Style { color: :yellow })
   key_line(hold_keys)
-  key_line(other_keys)
+  key_line(other_keys.filter(((key, _)) => key != "s" or app.target is not none))
   handle_keys(edit app)
 }
 
@@ -100,9 +100,16 @@ fn pictures(app: App) {
       diagram.fallen(hair, target, hold.camera(), columns, rows, pending: hold)
     })
 
-    picture("Target: {app.aim.title()}", :fill, (columns, rows) => {
-      diagram.fallen(target.goal.hair, target, hold.camera(), columns, rows)
-    })
+    if target is some(style) {
+      picture("Target: {app.aim.title()}", :fill, (columns, rows) => {
+        diagram.fallen(style.goal.hair, target, hold.camera(), columns, rows)
+      })
+    } else {
+      turned = Cut { ..hold, view: hold.view.other() }
+      picture("{app.aim.title()}: {turned.view.name} view", :fill, (columns, rows) => {
+        diagram.fallen(hair, target, turned.camera(), columns, rows)
+      })
+    }
   })
 }
 
@@ -119,17 +126,18 @@ fn sections(app: App) {
       section = pair[row]
       name = "{section.digit()} {section.title}"
       padding = max(pair[0].title.size, pair[1].title.size) - section.title.size
-      verdict = app.verdict(section)
       runs.push(Run { text: name, style: Style { reverse: section == app.hold.section } })
       runs.push(Run { text: " ".repeat(padding + 1) })
-      runs.push(Run {
-        text: words.brief_verdict(verdict).pad_end(verdict_width),
-        style: verdict_style(verdict),
-      })
+      runs.push(verdict_run(app.verdict(section)))
     }
 
     ui.styled_text(runs, wraps: false)
   }
+}
+
+fn verdict_run(verdict: Verdict?) -> Run {
+  judged = verdict else return Run { text: " ".repeat(verdict_width) }
+  Run { text: words.brief_verdict(judged).pad_end(verdict_width), style: verdict_style(judged) }
 }
 
 table verdict_style(verdict: Verdict) -> Style {
@@ -139,8 +147,9 @@ table verdict_style(verdict: Verdict) -> Style {
 }
 
 fn suggestion(app: App) -> Text {
-  if app.target.suggest(app.work.hair) is some(step) { return "Suggested: {words.summary(step)}" }
-  if Section.all.all(section => app.verdict(section) is :matches) {
+  if app.target is none { return "" }
+  if app.suggestion() is some(step) { return "Suggested: {words.summary(step)}" }
+  if Section.all.all(section => app.verdict(section) == :matches) {
     "Every section matches the target. Press c for your card."
   } else {
     "Nothing more to cut: what doesn't match is overcut."
@@ -150,13 +159,13 @@ fn suggestion(app: App) -> Text {
 // What the trainee most needs to know about the section that she's holding.
 fn warning(app: App) -> Text {
   section = app.hold.section
-  if app.verdict(section) is :overcut(_) {
-    return "{section.title} is {words.verdict(app.verdict(section))}. Cut no more here."
+  if app.verdict(section) is some(verdict) and verdict is :overcut(_) {
+    return "{section.title} is {words.verdict(verdict)}. Cut no more here."
   }
 
   if app.hold.refusal() is some(reason) { return refusal_warning(reason) }
 
-  if app.target.judge(app.work.hair.after(app.hold), section) is :overcut(by) {
+  if app.target?.judge(app.work.hair.after(app.hold), section) is some(:overcut(by)) {
     return "Careful: this cut would leave hair {words.centimeters(by)} shorter than the target."
   }
 

@@ -129,7 +129,7 @@ test "the suggestions lead to each style" {
   style = each(Hairstyle.all)
   (app, screen) = typed("t".repeat(Int(style)) + "s\r".repeat(style.steps().size))
   expect app.work.steps == style.steps()
-  expect app.work.hair == app.target.goal.hair
+  expect app.target?.goal.hair == app.work.hair
   expect screen.count("✓") == 8 and screen.contains("Every section matches")
 }
 
@@ -235,8 +235,10 @@ fn panels(frame: tui.Frame) -> List<List<List<Glyph>>> {
   found
 }
 
+fn goal_of(aim: Aim) -> Haircut { Haircut.new(aim.steps() else panic("there's no target")) }
+
 fn expect_pictures(frame: tui.Frame, app: App) {
-  (hair, hold, goal) = (app.work.hair, app.hold, Haircut.new(app.aim.steps()).hair)
+  (hair, hold, goal) = (app.work.hair, app.hold, goal_of(app.aim).hair)
   [held, falling, third] = panels(frame) else panic("there aren't three pictures")
   expect frame.text().contains("Target: {app.aim.title()}")
   expect held == glyphs(diagram.held(hair, app.target, hold, held[0].size, held.size))
@@ -247,7 +249,7 @@ fn expect_pictures(frame: tui.Frame, app: App) {
 
 // The least and the most that a section's strands are too long by.
 fn error_range(hair: Hair, aim: Aim, section: Section) -> (Int, Int) {
-  goal = Haircut.new(aim.steps()).hair
+  goal = goal_of(aim).hair
   var errors = List<Int>()
   for strand, root in roots {
     if root.section == section { errors.push(hair.lengths[strand] - goal.lengths[strand]) }
@@ -281,7 +283,7 @@ fn expect_words(frame: tui.Frame, app: App) {
 
   expect screen.contains("Every section matches") == (unfinished.is_empty() and overcut.is_empty())
   expect screen.contains("Suggested:") == not unfinished.is_empty()
-  if app.target.suggest(app.work.hair) is some(step) {
+  if app.suggestion() is some(step) {
     expect screen.contains("Suggested: {described(step)}") and unfinished.has(step.section)
   }
 
@@ -457,11 +459,57 @@ test "the board is true for any file's target" (inventing: Moves, moves: Moves) 
 
 test "following the suggestions matches any file's target, and never overcuts" (inventing: Moves) {
   var app = App.new(invented(inventing)), session = ui.Session.new((80, 24))
-  for _ in app.aim.steps() {
+  for _ in goal_of(app.aim).steps {
     session.send_keys("s")
     if render(edit session, edit app).contains("Suggested:") { session.send_keys("\r") }
     expect not render(edit session, edit app).contains("OVERCUT")
   }
 
   expect render(edit session, edit app).count("✓") == 8
+}
+
+// The keys that make the pixie's three cuts on a new board.
+const pixie_keys: Text =
+  keys_to_hold(pixie[0]) + "\r2{up.repeat(3)}{right.repeat(5)}..\r5v{left.repeat(2)}...\r"
+
+test "with no target, nothing is judged or suggested after any keys" (moves: Moves) {
+  var app = App.new(:no_target), session = ui.Session.new((80, 24))
+  for keys in [pixie_keys] + moves.filter(move => move is not :next_style).map(move => move.keys) {
+    session.send_keys(keys)
+    frame = draw(edit session, edit app)
+    for judgment in ["✓", "×", " cm  ", "vercut", "OVERCUT", "uggest", "Careful", "more", "match"] {
+      expect not frame.text().contains(judgment)
+    }
+
+    expect glyphs(frame)
+      .all(row => row.all(glyph => { glyph.char == ' ' or glyph.style.color is not :red | :green }))
+  }
+}
+
+test "with no target, the third picture is my hair from the other view" {
+  (keys, camera, title) = each(
+    ("", cut.Camera.left, "No target: side view"),
+    ("7", cut.Camera.right, "No target: side view"),
+    ("v", cut.Camera.back, "No target: back view"),
+    ("4", cut.Camera.back, "No target: back view"),
+  )
+  var app = App.new(:no_target), session = ui.Session.new((80, 24))
+  session.send_keys(pixie_keys + keys)
+  frame = draw(edit session, edit app)
+  third = panels(frame)[2]
+  expect app.work.steps == pixie and frame.text().contains(title)
+  expect third == glyphs(diagram.fallen(app.work.hair, none, camera, third[0].size, third.size))
+}
+
+test "with no target, cuts are still refused, and s does nothing" {
+  (app, screen) = typed(steep_hold + "s\r", :no_target)
+  expect screen.contains(steep_warning) and screen.contains(steep_notice)
+  expect app.work.steps.is_empty()
+  expect typed("v{up}", :no_target).1.contains(unseen_warning)
+}
+
+test "t goes from no target around the built-in styles, and back" {
+  expect typed("{page_up}\rt", :no_target).1.contains("Nape OVERCUT")
+  expect typed("t", :no_target).1.contains("Target: Blunt bob")
+  expect typed("{page_up}\rtttttt", :no_target).1 == typed("{page_up}\r", :no_target).1
 }
