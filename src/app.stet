@@ -5,6 +5,7 @@ import ./cut { Cut, Refusal, length_step, lift_step, max_length, max_tilt, tilt_
 import ./hair { Hair }
 import ./haircut { Haircut }
 import ./head { Section }
+import ./lesson { Lesson }
 import ./target { Target, Verdict }
 
 const first_hold = Cut { section: :nape, length: 100 }
@@ -18,7 +19,7 @@ pub type App {
   pub readonly target: Target?,
   pub readonly work: Haircut,
   // The cut that the scissors would make now.
-  pub readonly hold: Cut = first_hold,
+  pub readonly hold: Cut,
   // Why the last key did nothing. The next key clears it.
   pub notice: Text = "",
   pub screen: Screen = :board,
@@ -34,10 +35,12 @@ pub type App {
     @work.hair == old @work.hair and @work.steps == old @work.steps
   }
 
-pub fn App.new(aim: Aim) -> App {
-  claim result.aim == aim and result.work.steps.is_empty()
+// The board opens with the lesson's cuts made, and the last one held.
+pub fn App.new(aim: Aim, so_far: Lesson = Lesson.empty()) -> App {
+  claim result.aim == aim and result.work == so_far.haircut
 
-  App { aim, first_aim: aim, target: aim.target(), work: Haircut.new([]) }
+  work = so_far.haircut
+  App { aim, first_aim: aim, target: aim.target(), work, hold: work.steps.last() else first_hold }
 }
 
 pub fn App.verdict(self, section: Section) -> Verdict? { @target?.judge(@work.hair, section) }

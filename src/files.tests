@@ -54,6 +54,7 @@ test "following a file's target gives the trainer's card, even if it was edited 
 
 test "a bad line is reported with what to correct, and its file is left as it was" {
   with_pixie(() => {
+    option = each("--target", "--lesson")
     for (line, reason) in [
       ("Crown, side view: lift 0°, line at 16.0 cm, tilt -75°", "this line is too steep"),
       ("Crown, back view: lift 45°, line at 6.5 cm, tilt 0°", "this lift can't be seen"),
@@ -65,7 +66,7 @@ test "a bad line is reported with what to correct, and its file is left as it wa
     ] {
       contents = "{pixie_text}\n{line}\n"
       write_file(pixie_file, contents)
-      ended = run_command("--target '{pixie_file}'", has_terminal: true)
+      ended = run_command("{option} '{pixie_file}'", has_terminal: true)
       expect ended.exit_code == 1 and read_file(pixie_file) == contents
       expect (ended.stdout + ended.stderr).starts_with("haircut: {pixie_file}, line 5: {reason}")
     }
@@ -84,5 +85,45 @@ test "a target needs a file with steps, and no --style" {
     expect run_command("--target gone.txt") == failure(1, "gone.txt: no such file or folder")
     expect run_command("--target styles --card").exit_code == 1
     expect run_command("--target '{pixie_file}' --style {each("bob", "none")}").exit_code == 2
+  })
+}
+
+test "a lesson opens with its cuts made and the last one held, and u goes back through them" {
+  with_pixie(() => {
+    board = open_board("--lesson '{pixie_file}' --style crop")
+    lines = pixie_text.lines()
+    press(board, "", "Holding:   {lines[2]}")
+    press(board, "", "Nape +1.2 cm")
+    press(board, "uu", "Holding:   {lines[1]}")
+    press(board, "u", "Holding:   {lines[0]}")
+    press(board, "u", "There's no cut to undo.")
+  })
+}
+
+test "--card marks a lesson as q would, and leaves its file as it was" {
+  with_pixie(() => {
+    marked = run_command("--lesson '{pixie_file}' --card")
+    expect marked.exit_code == 0
+      and marked.stdout.starts_with("TEACHING CARD: Blunt bob, 3 steps\n")
+    amounts = marked.stdout.lines().filter_map(line => line.cut_text("it overcuts by ").1)
+    expect amounts == ["5.8 cm.", "10.0 cm.", "12.0 cm."]
+
+    board = open_board("--lesson '{pixie_file}'")
+    expect exit_code_after(board, "q") == 0 and board.stdout() == marked.stdout
+
+    as_crop = run_command("--lesson '{pixie_file}' --card --style crop").stdout
+    expect not as_crop.contains("Don't copy") and as_crop.contains("Nape        too long by 1.2 cm")
+    unjudged = run_command("--lesson '{pixie_file}' --card --style none").stdout
+    expect unjudged.starts_with("TEACHING CARD: No target, 3 steps\n")
+    expect read_file(pixie_file) == pixie_text
+  })
+}
+
+test "a lesson has to be readable, and for --card it has to be there" {
+  with_pixie(() => {
+    expect run_command("--lesson styles") == failure(1, "styles: it's a folder")
+    expect run_command("--lesson gone.txt --card") == failure(1, "gone.txt: no such file or folder")
+    write_file("empty.txt", "")
+    expect run_command("--lesson empty.txt --card") == CommandResult { exit_code: 0 }
   })
 }

@@ -36,10 +36,12 @@ data Options {
   // the first target: bob (the default), a-line, stacked, long-layers, crop or none
   style: StyleName?,
   target: cli.File?,  // aim for the haircut that this file's steps make
-  card: Bool,         // print the trainer's card for the target, with no board
+  lesson: cli.File?,  // keep your steps in this file, and go on from any that it has
+  card: Bool,         // print the lesson's card, or else the trainer's, with no board
 }
   where style is none or target is none, "--style and --target can't be used together",
-    not (card and style is some(name) and name.style is none), "--style none has no card of its own"
+    not (card and lesson is none and style is some(name) and name.style is none),
+    "--card needs --lesson if there's no target"
 
 Options is cli.Cli { style as "--style" }
 
@@ -72,6 +74,10 @@ fn print_card(lines: [Text]) -> u8 {
   0
 }
 
+fn print_own_card(app: App) -> u8 {
+  if app.work.steps.is_empty() { 0 } else { print_card(app.card()) }
+}
+
 fn parse_file(file: cli.File, contents: [u8]) -> Lesson {
   lesson.parse(contents) catch bad {
     fail BadFile { message: "{file.text()}, line {bad.number}: {bad.problem.reason}" }
@@ -90,13 +96,24 @@ fn first_aim(options: Options) -> Aim {
   :from_file(aim.title_of(file.setting().path_text()), taught)
 }
 
+fn lesson_so_far(options: Options) -> Lesson {
+  file = options.lesson else return Lesson.empty()
+  contents = io.read(file.path()) catch e {
+    if e.reason is :missing and not options.card { return Lesson.empty() }
+    fail BadFile { message: e.unquoted() }
+  }
+
+  parse_file(file, contents)
+}
+
 pub fn main() -> u8 {
   options = cli.read<Options>("haircut") catch e { return cli.report(e) }
-  var app = App.new(first_aim(options)) catch bad {
+  var app = App.new(first_aim(options), lesson_so_far(options)) catch bad {
     return io.report(1, "haircut: {system.unquoted_line(bad.message)}")
   }
 
   if options.card {
+    if options.lesson is not none { return print_own_card(app) }
     target = app.target else panic("the options rule out a card for no target")
     return print_card(card.lines(app.aim.title(), target.goal, target))
   }
@@ -107,7 +124,7 @@ pub fn main() -> u8 {
   }
 
   match ending {
-    :quit => if app.work.steps.is_empty() { 0 } else { print_card(app.card()) }
+    :quit => print_own_card(app)
     :interrupted => 130  // as a shell reports Ctrl-C
   }
 }
