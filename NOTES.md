@@ -58,7 +58,7 @@ None.
 - A mistake in the options is reported first, then one in the target's file, then the lesson's.
 - A save rewrites the whole file in the board's wording, without blank lines. It holds only steps,
   and not the target. If something else changes the file meanwhile, the last save wins.
-- A save that failed is tried again at the next change of steps, a new head or `q`, but not at
+- A save that failed is tried again at the next change of steps or at `q`, but not at
   Ctrl-C. "NOT SAVED" and the reason have the bottom row, on the card and the help too.
 - With no target, `s` does nothing and isn't listed, and the third picture doesn't show the held cut.
 - Partings run midway between the roots of two sections, on the near half of the head. The hairline

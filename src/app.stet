@@ -23,6 +23,10 @@ pub type App {
   // Why the last key did nothing. The next key clears it.
   pub notice: Text = "",
   pub screen: Screen = :board,
+  // The name of the file that keeps the steps, if there is one.
+  pub readonly lesson_file: Text?,
+  // Why the last save failed. Only one that succeeds clears it.
+  pub save_failure: Text? = none,
 }
   // The head hides the fringe in the back view.
   claim not (@hold.section is :fringe and @hold.view is :back)
@@ -36,11 +40,18 @@ pub type App {
   }
 
 // The board opens with the lesson's cuts made, and the last one held.
-pub fn App.new(aim: Aim, so_far: Lesson = Lesson.empty()) -> App {
+pub fn App.new(aim: Aim, so_far: Lesson = Lesson.empty(), lesson_file: Text? = none) -> App {
   claim result.aim == aim and result.work == so_far.haircut
 
   work = so_far.haircut
-  App { aim, first_aim: aim, target: aim.target(), work, hold: work.steps.last() else first_hold }
+  App {
+    aim,
+    first_aim: aim,
+    target: aim.target(),
+    work,
+    hold: work.steps.last() else first_hold,
+    lesson_file,
+  }
 }
 
 pub fn App.verdict(self, section: Section) -> Verdict? { @target?.judge(@work.hair, section) }

@@ -1,10 +1,11 @@
 // These tests run the real main on a simulated machine, with a disk and a terminal.
 import extra/tui
 import server/scenarios {
-  CommandResult, HostProcess, becomes_true, read_file, run_command, start_command, write_file,
+  CommandResult, HostProcess, becomes_true, read_file, run_command, set_disk_fault, start_command,
+  wait, write_file,
 }
 import ./main
-import ./practice { edited_pixie_text, pixie, pixie_text }
+import ./practice { edited_pixie_text, pixie, pixie_keys, pixie_text }
 import ./pupil
 
 with scenarios
@@ -14,6 +15,9 @@ const pixie_file = "styles/House pixie.txt"
 fn with_pixie(scene: fn()) {
   scenarios.run(main.main, autostart: false, files: [(pixie_file, pixie_text)], scene)
 }
+
+const page_up = "\x1b[5~"
+const ctrl_c = "\x03"
 
 fn screen(board: HostProcess) -> Text {
   var pane = tui.Pane.new(80, 24, 0)
@@ -125,5 +129,154 @@ test "a lesson has to be readable, and for --card it has to be there" {
     expect run_command("--lesson gone.txt --card") == failure(1, "gone.txt: no such file or folder")
     write_file("empty.txt", "")
     expect run_command("--lesson empty.txt --card") == CommandResult { exit_code: 0 }
+  })
+}
+
+test "a style is invented with no target, and its file has just its steps" {
+  with_pixie(() => {
+    unused = open_board("--style none --lesson new.txt")
+    expect exit_code_after(unused, "unyv\x1b[A\rq") == 0 and read_file("new.txt") is none
+
+    board = open_board("--style none --lesson new.txt")
+    expect exit_code_after(board, pixie_keys + "q") == 0 and read_file("new.txt") == pixie_text
+    card = board.stdout()
+    expect card.starts_with("TEACHING CARD: No target, 3 steps\n")
+      and card.contains("From the back")
+    expect not ["overcut", "too long", "matches", "Don't copy"].any(word => card.contains(word))
+  })
+}
+
+const nape_line = "Nape, back view: lift 0°, line at 8.0 cm, tilt 0°\n"
+const back_line = "Back, back view: lift 0°, line at 13.5 cm, tilt 0°\n"
+
+test "a lesson goes on after Ctrl-C, and its file follows an undo and a new head" {
+  with_pixie(() => {
+    expect exit_code_after(open_board("--lesson mine.txt"), "s\rs\r{ctrl_c}") == 130
+    expect read_file("mine.txt") == nape_line + back_line
+
+    board = open_board("--lesson mine.txt")
+    for shown in ["Nape ✓", "Back ✓", "Holding:   {back_line.trim()}", "Suggested: Crown"] {
+      expect screen(board).contains(shown)
+    }
+
+    press(board, "u", "Back +5.8 cm")
+    expect read_file("mine.txt") == nape_line
+    press(board, "n", "The file will be emptied: mine.txt")
+    expect read_file("mine.txt") == nape_line
+    expect exit_code_after(board, "y{ctrl_c}") == 130 and read_file("mine.txt") == ""
+    expect screen(open_board("--lesson mine.txt")) == screen(open_board(""))
+  })
+}
+
+test "a lesson's file is left as it was written until the steps change" {
+  with_pixie(() => {
+    write_file(pixie_file, edited_pixie_text)
+    board = open_board("--lesson '{pixie_file}'")
+    expect exit_code_after(board, each("2tcq", "\rsnnq")) == 0
+    expect read_file(pixie_file) == edited_pixie_text
+  })
+}
+
+test "a file can be both the lesson and the target, which keeps what's undone" {
+  with_pixie(() => {
+    write_file(pixie_file, edited_pixie_text)
+    board = open_board("--lesson '{pixie_file}' --target '{pixie_file}'")
+    press(board, each("u", "utttttt"), "Left side +17.6 cm")
+    lines = pixie_text.lines()
+    expect screen(board).contains("Suggested: {lines[2]}")
+    expect read_file(pixie_file) == "{lines[0]}\n{lines[1]}\n"
+  })
+}
+
+// There's no such folder, so this leaves a board whose one cut isn't saved.
+fn unsaved_board() -> HostProcess {
+  board = open_board("--lesson later/mine.txt")
+  press(board, "{page_up}\r", "NOT SAVED")
+  board
+}
+
+test "a failed save shows beside any warning and notice, and q reports it after the card" {
+  with_pixie(() => {
+    board = unsaved_board()
+    press(board, "\r", "The scissors missed")
+    for shown in ["NOT SAVED", "Nape is overcut by 1.0 cm. Cut no more here.", "q quit"] {
+      expect screen(board).contains(shown)
+    }
+
+    press(board, "c", "TEACHING CARD")
+    expect screen(board).contains("NOT SAVED")
+    expect exit_code_after(board, each("q", "cq")) == 1
+    expect board.stdout().starts_with("TEACHING CARD: Blunt bob, 1 step\n")
+    expect board.terminal_output().contains("haircut: the lesson wasn't saved: later/mine.txt")
+  })
+}
+
+test "q tries a failed save once more" {
+  with_pixie(() => {
+    board = unsaved_board()
+    write_file("later/other.txt", "")
+    expect exit_code_after(board, "q") == 0
+    expect read_file("later/mine.txt") == "Nape, side view: lift 0°, line at 7.0 cm, tilt 0°\n"
+  })
+}
+
+test "a failed save is made good by the next one" {
+  with_pixie(() => {
+    write_file("mine.txt", nape_line)
+    board = open_board("--lesson mine.txt")
+    set_disk_fault(:full)
+    press(board, "s\r", "NOT SAVED")
+    expect read_file("mine.txt") == nape_line
+    set_disk_fault(:error)
+    press(board, "uu", "Nape +5.8 cm")
+    expect screen(board).contains("NOT SAVED")
+
+    set_disk_fault(:ok)
+    board.type_text("sv\r")
+    expect becomes_true(1s, () => not screen(board).contains("NOT SAVED"))
+    expect read_file("mine.txt") == nape_line.replace("back", "side")
+  })
+}
+
+test "a signal doesn't lose the cut that's being saved" {
+  with_pixie(() => {
+    board = open_board("--lesson mine.txt")
+    set_disk_fault(:slow(1s))
+    board.type_text("s\r")
+    wait(100ms)
+    board.signal(each(:term, :hup))
+    expect board.wait_for_exit(10s) is not none and read_file("mine.txt") == nape_line
+  })
+}
+
+test "however the program stops, the file holds one whole save" {
+  with_pixie(() => {
+    write_file("mine.txt", nape_line)
+    board = open_board("--lesson mine.txt")
+    exit_code = simulate(() => {
+      board.type_text("s\ruuq")
+      board.wait_for_exit(1h)
+    })
+
+    saved = read_file("mine.txt") else panic("the file is gone")
+    expect saved == "" or saved == nape_line or saved == nape_line + back_line
+
+    // A fault may cost a key, as a panic in the view does, but the file has what the card has.
+    if exit_code == 0 {
+      expect run_command("--lesson mine.txt --card").stdout == board.stdout()
+    }
+  })
+}
+
+test "two boards that save one lesson at the same time leave one whole save" {
+  with_pixie(() => {
+    (first, second) = (open_board("--lesson mine.txt"), open_board("--lesson mine.txt"))
+    simulate(only: [], () => {
+      first.type_text("s\rs\rq")
+      second.type_text(pixie_keys + "q")
+      expect first.wait_for_exit(1m) == 0 and second.wait_for_exit(1m) == 0
+    })
+
+    expect read_file("mine.txt") == nape_line + back_line or read_file("mine.txt") == pixie_text
   })
 }

@@ -11,6 +11,7 @@ import extra/term_ui as ui
 import ./aim { Aim }
 import ./app { App }
 import ./card
+import ./cut { Cut }
 import ./hairstyle { Hairstyle }
 import ./lesson { Lesson }
 import ./view
@@ -51,19 +52,44 @@ type BadFile { message: Text }
 // How long the program has to finish after a signal such as SIGTERM.
 const time_to_stop = 5s
 
+// The steps that the last save tried to write. They're kept outside the App, which is put back
+// after a panic in the view, so that the file is then put back too.
+type LastSave { steps: List<Cut> }
+
+shared port Saves = LastSave { has_changed }
+
+// This is true once for each change.
+fn LastSave.has_changed(edit self, steps: [Cut]) -> Bool {
+  if steps == @steps { return false }
+  @steps = steps
+  true
+}
+
 // Takes over the terminal, runs the view until it ends, and then puts the terminal back.
-fn run_on_screen(edit app: App) -> ui.Ending {
-  (ending, received) = terminal.full_screen(time_to_stop, screen => with ScreenIo = screen.io() {
-    ui.run(
-      edit app,
-      ui.Options { uses_mouse: false },
-      (edit draft, edit provider) => with ui.View = edit provider { view.show(edit draft) },
-    )
+fn run_on_screen(edit app: App, lesson_file: cli.File?) -> ui.Ending {
+  (ending, received) = terminal.full_screen(time_to_stop, screen => {
+    with ScreenIo = screen.io(), Saves = LastSave { steps: app.work.steps } {
+      ui.run(edit app, ui.Options { uses_mouse: false }, (edit draft, edit provider) => {
+        with ui.View = edit provider { view.show(edit draft) }
+        if Saves.has_changed(draft.work.steps) { save(edit draft, lesson_file) }
+      })
+    }
   })
 
   // If a signal stopped the program, it exits by that signal once main has returned.
   if received is some(signal) { Signals.exit_with_signal(signal) }
   ending
+}
+
+// This replaces the file all at once, and finishes even if a signal is stopping the program.
+fn save(edit app: App, lesson_file: cli.File?) {
+  file = lesson_file else return
+  as_cleanup(() => io.save(file.path(), lesson.text(app.work.steps))) catch e {
+    app.save_failure = e.unquoted()
+    return
+  }
+
+  app.save_failure = none
 }
 
 fn print_card(lines: [Text]) -> u8 {
@@ -76,6 +102,14 @@ fn print_card(lines: [Text]) -> u8 {
 
 fn print_own_card(app: App) -> u8 {
   if app.work.steps.is_empty() { 0 } else { print_card(app.card()) }
+}
+
+// The card is printed even if the lesson can't be saved, since it's then the only record.
+fn finish(edit app: App, lesson_file: cli.File?) -> u8 {
+  if app.save_failure is not none { save(edit app, lesson_file) }
+  exit_code = print_own_card(app)
+  reason = app.save_failure else return exit_code
+  io.report(1, "haircut: the lesson wasn't saved: {system.unquoted_line(reason)}")
 }
 
 fn parse_file(file: cli.File, contents: [u8]) -> Lesson {
@@ -108,7 +142,7 @@ fn lesson_so_far(options: Options) -> Lesson {
 
 pub fn main() -> u8 {
   options = cli.read<Options>("haircut") catch e { return cli.report(e) }
-  var app = App.new(first_aim(options), lesson_so_far(options)) catch bad {
+  var app = App.new(first_aim(options), lesson_so_far(options), options.lesson?.text()) catch bad {
     return io.report(1, "haircut: {system.unquoted_line(bad.message)}")
   }
 
@@ -119,12 +153,12 @@ pub fn main() -> u8 {
   }
 
   // The board stays on the terminal even if the card is going to a file or a printer.
-  ending = terminal.take_over_output(() => run_on_screen(edit app)) catch e {
+  ending = terminal.take_over_output(() => run_on_screen(edit app, options.lesson)) catch e {
     return io.report(1, "haircut: can't use the terminal: {e}")
   }
 
   match ending {
-    :quit => print_own_card(app)
+    :quit => finish(edit app, options.lesson)
     :interrupted => 130  // as a shell reports Ctrl-C
   }
 }

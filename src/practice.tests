@@ -40,6 +40,18 @@ pub const pixie: List<Cut> = [
   Cut { section: :left_side, view: :back, lift: 90, length: 50, tilt: -15 },
 ]
 
+// The keys that make those cuts on a new board.
+pub const pixie_keys: Text = "\x1b[A".repeat(3)
+  + "\x1b[D".repeat(13)
+  + ",,\r"
+  + "2"
+  + "\x1b[A".repeat(3)
+  + "\x1b[C".repeat(5)
+  + "..\r"
+  + "5v"
+  + "\x1b[D".repeat(2)
+  + "...\r"
+
 // The same file after an edit on Windows, by someone who couldn't find the ° key.
 pub const edited_pixie_text: Text =
   "\r\n" + pixie_text.trim_end().replace("\n", "\r\n").replace("°", "").replace("+", "")

@@ -49,6 +49,10 @@ pub fn show(edit app: App) {
     }
     :card(lines) => if card_screen(lines) { app.screen = :board }
   }
+
+  if app.save_failure is some(reason) {
+    ui.label("NOT SAVED: {reason}", style: Style { color: :yellow, reverse: true })
+  }
 }
 
 // Returns true when the trainee goes back to the board.
@@ -79,6 +83,7 @@ fn board(edit app: App) {
 fn new_head_dialog(edit app: App) {
   ui.dialog("new", "Start again on a new head?", () => {
     ui.label("Your cuts so far will be lost.")
+    if app.lesson_file is some(name) { ui.text("The file will be emptied: {name}") }
     if ui.is_pressed(:char('y'), help: "start again") { app.start_over() }
     if ui.is_pressed(:escape, help: "keep them") or ui.is_pressed(:char('n')) {
       app.screen = :board

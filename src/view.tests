@@ -7,7 +7,7 @@ import ./haircut { Haircut }
 import ./hairstyle { Hairstyle }
 import ./head { roots }
 import ./lesson
-import ./practice { pixie, pixie_text }
+import ./practice { pixie, pixie_keys, pixie_text }
 
 const up = "\x1b[A"
 const down = "\x1b[B"
@@ -467,10 +467,6 @@ test "following the suggestions matches any file's target, and never overcuts" (
 
   expect render(edit session, edit app).count("✓") == 8
 }
-
-// The keys that make the pixie's three cuts on a new board.
-const pixie_keys: Text =
-  keys_to_hold(pixie[0]) + "\r2{up.repeat(3)}{right.repeat(5)}..\r5v{left.repeat(2)}...\r"
 
 test "with no target, nothing is judged or suggested after any keys" (moves: Moves) {
   var app = App.new(:no_target), session = ui.Session.new((80, 24))
