@@ -4,7 +4,7 @@ import extra/tui { Frame }
 import ./cut { Camera, Cut, Length, Spot }
 import ./drape { Path }
 import ./hair { Hair, uncut_hem }
-import ./head { Section, roots }
+import ./head { Section, partings, roots }
 import ./portrait
 import ./sketch { Bounds, Ink, Sketch }
 import ./target { Target }
@@ -40,11 +40,17 @@ pub fn step(hair: Hair, cut: Cut, columns: Size, rows: Size) -> Frame {
   sketch_step(hair, cut, columns, rows).frame()
 }
 
-// A step that's being set up, with the numbers of the other sections. While the held one is too
-// long, a dot on each strand shows where the target would have it end.
+// A step that's being set up, with the partings and the numbers of the other sections. While the
+// held one is too long, a dot on each strand shows where the target would have it end.
 pub fn held(hair: Hair, target: Target?, cut: Cut, columns: Size, rows: Size) -> Frame {
   var picture = sketch_step(hair, cut, columns, rows)
   camera = cut.camera()
+  for (from, to) in partings {
+    if camera.sees(from) and camera.sees(to) {
+      picture.stroke([camera.project(from), camera.project(to)], :parting)
+    }
+  }
+
   for section in Section.all {
     if section != cut.section and camera.sees(section.guide()) {
       picture.mark(camera.project(section.guide()), section.digit(), :head)

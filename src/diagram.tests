@@ -1,3 +1,4 @@
+import vectors { vec3 }
 import ./cut { View }
 import ./drawing { Feature, expect_picture }
 import ./haircut { Haircut }
@@ -206,10 +207,38 @@ fn step_features(hair: Hair, cut: Cut) -> List<Feature> {
   features
 }
 
-// What the board adds to a step: the other sections' numbers, and how this one meets the target.
+// The partings on the near half of the head, traced from their angles.
+fn parting_features(camera: Camera) -> List<Feature> {
+  // Each goes from one bearing and descent to another.
+  left_half = [
+    ((37.5, 0.0), (37.5, 64.0)),       // behind the fringe
+    ((112.5, 0.0), (112.5, 100.0)),    // behind the ear
+    ((37.5, 52.0), (180.0, 52.0)),     // below the top and the crown
+    ((112.5, 100.0), (180.0, 100.0)),  // above the nape
+  ]
+
+  var features = List<Feature>()
+  for (from, to) in left_half {
+    for side in [1.0, -1.0] {
+      points = List.filled_by(151, at => {
+        angles = vec2(from.0, from.1).mix(vec2(to.0, to.1), F64(at) / 150.0)
+        (around, down) = (angles.x.to_radians(), angles.y.to_radians())
+        vec3(down.sin() * around.cos(), side * down.sin() * around.sin(), down.cos()) * 90.0
+      })
+
+      spots = points.filter(point => camera.sees(point)).map(point => camera.project(point))
+      if not spots.is_empty() { features.push(:line(:parting, spots)) }
+    }
+  }
+
+  features
+}
+
+// What the board adds to a step: the partings, the other sections' numbers, and how this one meets
+// the target.
 fn guidance_features(hair: Hair, target: Target, cut: Cut) -> List<Feature> {
   camera = cut.camera()
-  var features = List<Feature>(), goals = List<Feature>(), errors = List<Int>()
+  var features = parting_features(camera), goals = List<Feature>(), errors = List<Int>()
   for section in Section.all {
     if section != cut.section and camera.sees(section.guide()) {
       features.push(:symbol(:head, section.digit(), camera.project(section.guide())))
@@ -255,4 +284,17 @@ test "held strands are drawn whole, at the length that they have when hanging" {
 
 test "any held section is drawn as it's held" (style: Hairstyle, cuts: FewCuts, cut: Cut) {
   expect_held(Haircut.new(cuts).hair, Target.new(style.steps()), cut, (60, 32))
+}
+
+test "the partings are dim, show in both views, and take only cells that a step leaves blank" {
+  cut = Cut { section: each(Section.all), view: each(View.all), lift: each(0, 180), length: 100 }
+  frame = held(Hair.uncut(), none, cut, 30, 14)
+  expect extent(frame, :parting) is not none and Ink.parting.style.dim
+
+  plain = drawing.glyphs(step(Hair.uncut(), cut, 30, 14))
+  for row, glyphs in drawing.glyphs(frame) {
+    for column, glyph in glyphs {
+      expect plain[row][column].char == ' ' or glyph == plain[row][column] or glyph.char.is_digit()
+    }
+  }
 }

@@ -29,6 +29,9 @@ pub data Root { section: Section, at: Point }
 // There's one root for each strand, and a strand is known by its position in this list.
 pub const roots: List<Root> = plant_roots()
 
+// The lines between sections, in short straight pieces. They run midway between the roots.
+pub const partings: List<(Point, Point)> = part_sections()
+
 // What the section is called in a diagram, counting from 1.
 pub fn Section.digit(self) -> Char { Char(u8(Int('1') + Int(self))) }
 
@@ -39,15 +42,46 @@ pub fn Section.guide_root(self) -> Root { Root { section: self, at: @guide() } }
 // The level direction that points away from the head at this section.
 pub fn Section.outward(self) -> Point { on_scalp(@bearing, 90) / skull_radius }
 
+// The degrees between one root and the next, and the descent of the highest.
+const bearing_gap = 15
+const descent_gap = 12
+const first_descent = 10
+
 fn plant_roots() -> List<Root> {
   var planted = List<Root>()
-  for bearing in -165..=180 by 15 {
-    for descent in 10..=hairline(bearing.abs()) by 12 {
+  for bearing in -165..=180 by bearing_gap {
+    for descent in first_descent..=hairline(bearing.abs()) by descent_gap {
       planted.push(Root { section: section_at(bearing, descent), at: on_scalp(bearing, descent) })
     }
   }
 
   planted
+}
+
+// Each root has a patch of scalp, and a parting is an edge between two sections' patches.
+fn part_sections() -> List<(Point, Point)> {
+  var pieces = List<(Point, Point)>()
+  for bearing in -165..=180 by bearing_gap {
+    beside = if bearing == 180 { -165 } else { bearing + bearing_gap }
+    (around, half) = (F64(bearing), F64(bearing_gap) / 2.0)
+    for descent in first_descent..=hairline(bearing.abs()) by descent_gap {
+      section = section_at(bearing, descent)
+      top = if descent == first_descent { 0.0 } else { F64(descent - descent_gap / 2) }
+      bottom = F64(descent + descent_gap / 2)
+      if descent <= hairline(beside.abs()) and section_at(beside, descent) != section {
+        pieces.push((on_skull(around + half, top), on_skull(around + half, bottom)))
+      }
+
+      // This edge is in two pieces, since a camera may see only one of them.
+      if section_at(bearing, descent + descent_gap) != section {
+        for end in [around - half, around + half] {
+          pieces.push((on_skull(around, bottom), on_skull(end, bottom)))
+        }
+      }
+    }
+  }
+
+  pieces
 }
 
 // The descent of the lowest root, on either side of the head.
@@ -69,8 +103,10 @@ table section_at(bearing: Int, descent: Int) -> Section {
   _          | _       => :nape
 }
 
-fn on_scalp(bearing: Int, descent: Int) -> Point {
-  around = F64(bearing).to_radians()
-  down = F64(descent).to_radians()
+fn on_scalp(bearing: Int, descent: Int) -> Point { on_skull(F64(bearing), F64(descent)) }
+
+fn on_skull(bearing: F64, descent: F64) -> Point {
+  around = bearing.to_radians()
+  down = descent.to_radians()
   vec3(down.sin() * around.cos(), down.sin() * around.sin(), down.cos()) * skull_radius
 }

@@ -47,3 +47,15 @@ fn section_of(at: Point) -> Section {
 test "each strand is in the section where it grows" {
   for root in roots { expect root.section == section_of(root.at) }
 }
+
+test "each piece of a parting is as near to one section's roots as to another's" {
+  for (from, to) in partings {
+    distances = Section.all
+      .map(section => {
+        own = roots.filter(root => root.section == section)
+        own.map(root => (root.at - from.mix(to, 0.5)).length()).min() else panic("no hair")
+      })
+      .sorted_by(distance => distance)
+    expect distances[1] - distances[0] < 1.0
+  }
+}

@@ -8,6 +8,7 @@ import ./cut { Spot }
 // layer keep each other's dots, and a higher layer erases those below it, so that its lines stay
 // sharp.
 pub table Ink | layer: Int | style: Style {
+  parting     | -1         | Style { dim: true }
   head        | 0          | Style {}
   offcut      | 1          | Style { color: :numbered(242) }
   hair        | 2          | Style { color: :numbered(130) }
