@@ -10,7 +10,7 @@ import ./target { Target, Verdict }
 
 const first_hold = Cut { section: :nape, length: 100 }
 
-pub type Screen = board | confirming_new_head | card(List<Text>)
+pub type Screen = board | confirming_new_head | card(List<Text>) | help
 
 pub type App {
   pub readonly aim: Aim,

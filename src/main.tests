@@ -44,7 +44,7 @@ test "a refused cut puts nothing on the card" {
 
 test "Ctrl-C isn't a success, and prints no card" {
   run_as_written()
-  Stdin.after(1s, "s\r\x03")
+  Stdin.after(1s, "s\r{each("", "?")}\x03")
   expect main() == 130 and not Stdout.out.contains("TEACHING CARD")
 }
 

@@ -5,6 +5,7 @@ import ./app { App }
 import ./cut { Cut, Refusal }
 import ./diagram
 import ./head { Section }
+import ./legend { Entry, verdict_style }
 import ./target { Verdict }
 import ./words
 
@@ -30,6 +31,7 @@ const other_keys: List<(Text, Text)> = [
   ("n", "new head"),
   ("t", "target"),
   ("c", "card"),
+  ("?", "help"),
   ("q", "quit and print"),
 ]
 
@@ -48,6 +50,7 @@ pub fn show(edit app: App) {
       new_head_dialog(edit app)
     }
     :card(lines) => if card_screen(lines) { app.screen = :board }
+    :help => help_screen(edit app)
   }
 
   if app.save_failure is some(reason) {
@@ -61,6 +64,32 @@ fn card_screen(lines: [Text]) -> Bool {
   key_line(card_keys)
   if ui.is_pressed(:char('q')) { ui.quit() }
   ui.is_pressed(:char('c')) or ui.is_pressed(:escape)
+}
+
+fn help_screen(edit app: App) {
+  ui.intercept_keys(event => {
+    if event is not :key(_, _) or event is :key(:char('c'), :ctrl) { return false }
+    app.screen = :board
+    true
+  })
+
+  ui.column(height: :fill, gap: 1, () => {
+    explain("In the pictures", legend.in_pictures())
+    explain("In the list of sections", legend.in_sections())
+    ui.label("Below the list, cyan is the held cut, green a suggestion and yellow a warning.")
+  })
+
+  key_line([("Any key", "back")])
+}
+
+fn explain(heading: Str, entries: [Entry]) {
+  ui.column(() => {
+    ui.label(heading, style: Style { bold: true })
+    for entry in entries {
+      gap = " ".repeat(verdict_width - entry.sample.text.char_count())
+      ui.styled_text([entry.sample, Run { text: gap + entry.meaning }], wraps: false)
+    }
+  })
 }
 
 fn board(edit app: App) {
@@ -145,12 +174,6 @@ fn verdict_run(verdict: Verdict?) -> Run {
   Run { text: words.brief_verdict(judged).pad_end(verdict_width), style: verdict_style(judged) }
 }
 
-table verdict_style(verdict: Verdict) -> Style {
-  :overcut(_)  => Style { color: :red, bold: true }
-  :too_long(_) => Style { dim: true }
-  :matches     => Style { color: :green, bold: true }
-}
-
 fn suggestion(app: App) -> Text {
   if app.target is none { return "" }
   if app.suggestion() is some(step) { return "Suggested: {words.summary(step)}" }
@@ -183,10 +206,12 @@ table refusal_warning(reason: Refusal) -> Str {
 }
 
 fn key_line(keys: [(Text, Text)]) {
-  runs = keys.flat_map(((key, action)) => [
-    Run { text: key, style: Style { bold: true } },
-    Run { text: " {action}  ", style: Style { dim: true } },
-  ])
+  var runs = List<Run>()
+  for at, (key, action) in keys {
+    runs.push(Run { text: if at == 0 { key } else { "  {key}" }, style: Style { bold: true } })
+    runs.push(Run { text: " {action}", style: Style { dim: true } })
+  }
+
   ui.styled_text(runs, wraps: false)
 }
 
@@ -211,6 +236,7 @@ fn handle_keys(edit app: App) {
   if ui.is_pressed(:char('u')) { app.undo() }
   if ui.is_pressed(:char('n')) { app.screen = :confirming_new_head }
   if ui.is_pressed(:char('c')) { app.screen = :card(app.card()) }
+  if ui.is_pressed(:char('?')) { app.screen = :help }
   if ui.is_pressed(:char('t')) { app.next_style() }
   if ui.is_pressed(:char('q')) { ui.quit() }
 }

@@ -8,6 +8,7 @@ import ./hairstyle { Hairstyle }
 import ./head { roots }
 import ./lesson
 import ./practice { pixie, pixie_keys, pixie_text }
+import ./sketch { Ink }
 
 const up = "\x1b[A"
 const down = "\x1b[B"
@@ -508,4 +509,29 @@ test "t goes from no target around the built-in styles, and back" {
   expect typed("{page_up}\rt", :no_target).1.contains("Nape OVERCUT")
   expect typed("t", :no_target).1.contains("Target: Blunt bob")
   expect typed("{page_up}\rtttttt", :no_target).1 == typed("{page_up}\r", :no_target).1
+}
+
+test "? is listed, and shows every color and mark, even beside a failed save" {
+  expect screen_after("").contains("? help")
+
+  var app = App.new(:built_in(:bob)), session = ui.Session.new((80, 24))
+  app.save_failure = "the disk is full"
+  session.send_keys("?")
+  frame = draw(edit session, edit app)
+  for ink in Ink.all {
+    expect glyphs(frame).any(row => row[0] == Glyph { char: '⠶', style: ink.style })
+  }
+
+  for mark in ["×", "✓", "+3.0 cm", "OVERCUT", "1 to 8", "yellow", "Any key", "NOT SAVED"] {
+    expect frame.text().contains(mark)
+  }
+
+  expect not frame.text().contains("…")
+}
+
+test "the next key only closes the help" {
+  var app = App.new(:built_in(:bob)), session = ui.Session.new((80, 24))
+  session.send_keys("?" + each("\r", "q", "?", "c", "n", "x", "\t", "\x1b", up))
+  expect render(edit session, edit app) == screen_after("") and not session.has_quit()
+  expect app_after("?x\r").work.steps.size == 1
 }
