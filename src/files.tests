@@ -280,3 +280,15 @@ test "two boards that save one lesson at the same time leave one whole save" {
     expect read_file("mine.txt") == nape_line + back_line or read_file("mine.txt") == pixie_text
   })
 }
+
+test "q and Ctrl-C work in a terminal that's too small" {
+  with_pixie(() => {
+    board = open_board("--lesson mine.txt")
+    press(board, "s\r", "Nape ✓")
+    board.resize(79, 24)
+    press(board, "", "Make the terminal at least 80 by 24.")
+    (key, exit_code) = each(("q", 0), (ctrl_c, 130))
+    expect exit_code_after(board, "s\r{key}") == exit_code and read_file("mine.txt") == nape_line
+    expect board.stdout().contains("TEACHING CARD: Blunt bob, 1 step") == (key == "q")
+  })
+}

@@ -9,6 +9,10 @@ import ./legend { Entry, verdict_style }
 import ./target { Verdict }
 import ./words
 
+// In a smaller terminal, verdicts would be cut off.
+const min_columns = 80
+const min_rows = 24
+
 // With Shift, or by a page key, the line moves this many steps.
 const long_slide = 6
 
@@ -43,6 +47,21 @@ const card_keys: List<(Text, Text)> = [
 
 // This runs again after every key, so the state changes only inside a handler.
 pub fn show(edit app: App) {
+  ui.with_size((columns, rows) => {
+    if columns < min_columns or rows < min_rows { too_small(app) } else { current_screen(edit app) }
+  })
+}
+
+fn too_small(app: App) {
+  ui.text("Make the terminal at least {min_columns} by {min_rows}.")
+  ui.intercept_keys(event => event is not :key(:char('q'), _) | :key(:char('c'), :ctrl))
+  if ui.is_pressed(:char('q')) { ui.quit() }
+
+  // A list that isn't drawn forgets how far it was scrolled, so the card is drawn with no room.
+  if app.screen is :card(lines) { ui.column(height: :fixed(0), () => card_list(lines)) }
+}
+
+fn current_screen(edit app: App) {
   match app.screen {
     :board => board(edit app)
     :confirming_new_head => {
@@ -58,9 +77,13 @@ pub fn show(edit app: App) {
   }
 }
 
+fn card_list(lines: [Text]) {
+  ui.scroll_list("card", lines.size, row => ui.label(lines[row]))
+}
+
 // Returns true when the trainee goes back to the board.
 fn card_screen(lines: [Text]) -> Bool {
-  ui.scroll_list("card", lines.size, row => ui.label(lines[row]))
+  card_list(lines)
   key_line(card_keys)
   if ui.is_pressed(:char('q')) { ui.quit() }
   ui.is_pressed(:char('c')) or ui.is_pressed(:escape)

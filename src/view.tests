@@ -195,8 +195,12 @@ test "no keys break the board at any size, and only undo or a new head brings ha
   choices: Choices,
   columns: u8,
   rows: u8,
+  has_room: Bool,
 ) {
-  var app = App.new(:built_in(:crop)), session = ui.Session.new((Int(columns), Int(rows) / 4))
+  // Small numbers are drawn most often, and at those sizes keys don't reach the board.
+  (width, height) = (Int(columns), Int(rows) / 4)
+  size = if has_room { (80 + width, 24 + height) } else { (width, height) }
+  var app = App.new(:built_in(:crop)), session = ui.Session.new(size)
   _ = render(edit session, edit app)
   for choice in choices {
     before = copy app.work.hair.lengths
@@ -534,4 +538,25 @@ test "the next key only closes the help" {
   session.send_keys("?" + each("\r", "q", "?", "c", "n", "x", "\t", "\x1b", up))
   expect render(edit session, edit app) == screen_after("") and not session.has_quit()
   expect app_after("?x\r").work.steps.size == 1
+}
+
+test "a small terminal shows only a request, ignores keys, and comes back as it was" {
+  var app = App.new(:built_in(:bob)), session = ui.Session.new((80, 24))
+  app.save_failure = "the disk is full"
+  session.send_keys(each("", "\r\r", "\rn", "?", "s\rs\rc{page_down}"))
+  before = render(edit session, edit app)
+
+  session.resize(each((79, 24), (80, 23)))
+  session.send_keys("2\ryutc?{up}{page_down}")
+  expect render(edit session, edit app).trim() == "Make the terminal at least 80 by 24."
+  session.resize((80, 24))
+  expect render(edit session, edit app) == before and not session.has_quit()
+}
+
+test "a terminal that starts small ignores all but q" {
+  var app = App.new(:built_in(:bob)), session = ui.Session.new((20, 5))
+  session.send_keys("\rq")
+  screen = render(edit session, edit app)
+  expect session.has_quit() and app.work.steps.is_empty()
+  expect screen.words().list().join(" ") == "Make the terminal at least 80 by 24."
 }
