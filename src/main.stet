@@ -28,7 +28,7 @@ StyleName is FromText {
 
   fn read(text: Str) -> StyleName? {
     names = Hairstyle.all.map(style => StyleName { style }) + [StyleName { style: none }]
-    names.first_where(name => name.text() == text)
+    names.first_where(name => name.text() == text.replace("_", "-"))
   }
 }
 
@@ -44,7 +44,9 @@ data Options {
     not (card and lesson is none and style is some(name) and name.style is none),
     "--card needs --lesson if there's no target"
 
-Options is cli.Cli { style as "--style" }
+Options is cli.Cli {
+  style as "--style NAME", target as "--target FILE", lesson as "--lesson FILE"
+}
 
 // Why a file can't be used. The message begins with its name.
 type BadFile { message: Text }

@@ -70,7 +70,7 @@ test "--style chooses the first target" {
 test "--card prints the trainer's card, with no terminal" {
   run_as_written()
   Terminal.attached = false
-  Env.arguments = ["--style", "a-line", "--card"]
+  Env.arguments = ["--style", each("a-line", "a_line"), "--card"]
   expect main() == 0 and Stdout.out.starts_with("TEACHING CARD: A-line bob, 8 steps\n")
 }
 
