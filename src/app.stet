@@ -28,8 +28,9 @@ pub type App {
   // Why the last save failed. Only one that succeeds clears it.
   pub save_failure: Text? = none,
 }
-  // The head hides the fringe in the back view.
-  claim not (@hold.section is :fringe and @hold.view is :back)
+  // The board's own steps meet the rules for a file's, so none that's saved is rejected for its
+  // cut.
+  claim @hold.can_be_held() and @work.could_be_made_by_keys()
 
   // The hair is judged against the style that's named.
   claim @target?.goal.steps == @aim.steps()

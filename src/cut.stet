@@ -68,6 +68,15 @@ pub fn Camera.sees(self, point: Point) -> Bool {
   depth > -1e-6
 }
 
+// Whether the keys can set this cut up. The head hides the fringe in the back view.
+pub spec fn Cut.can_be_held(self) -> Bool {
+  @lift % 15 == 0
+    and @length % 5 == 0
+    and @length >= 5
+    and @tilt % 5 == 0
+    and not (@section is :fringe and @view is :back)
+}
+
 // The side view shows whichever side is being held.
 pub fn Cut.camera(self) -> Camera {
   if @view is :back { :back } else if @section.bearing < 0 { :right } else { :left }

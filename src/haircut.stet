@@ -27,6 +27,19 @@ spec fn is_result_of(hair: Hair, steps: [Cut]) -> Bool {
   }
 }
 
+// Whether this step leaves some strand shorter than it was after the steps above it.
+spec fn takes_hair_off(steps: [Cut], at: Int) -> Bool {
+  any strand in 0..roots.size {
+    limit(steps[at], strand) < uncut_lengths[strand]
+      and every above in 0..at { limit(steps[at], strand) < limit(steps[above], strand) }
+  }
+}
+
+// Whether these could be a trainee's steps: the keys hold each, and each takes hair off.
+pub spec fn Haircut.could_be_made_by_keys(self) -> Bool {
+  every at, step in @steps { step.can_be_held() and takes_hair_off(@steps, at) }
+}
+
 // Makes these cuts on a new head.
 pub fn Haircut.new(steps: [Cut]) -> Haircut {
   require every step in steps { step.refusal() is none }
@@ -43,6 +56,7 @@ pub fn Haircut.add(edit self, cut: Cut) -> Bool {
   claim @hair == (old @hair).after(cut)
   claim result == (@hair != old @hair)
   claim @steps == if result { old @steps + [cut] } else { old @steps }
+  claim if (old self).could_be_made_by_keys() and cut.can_be_held() { @could_be_made_by_keys() }
 
   shorter = @hair.after(cut)
   if shorter == @hair { return false }
@@ -58,6 +72,8 @@ pub fn Haircut.undo(edit self) -> Cut? {
   } else {
     (old @steps).is_empty() and @steps.is_empty()
   }
+
+  claim if (old self).could_be_made_by_keys() { @could_be_made_by_keys() }
 
   last = try @steps.last()
   self = Haircut.new(@steps[..@steps.size - 1])

@@ -13,8 +13,7 @@ pub table Hairstyle | title: Str {
 pub fn Hairstyle.next(self) -> Hairstyle { Hairstyle.all[(Int(self) + 1) % Hairstyle.all.size] }
 
 pub fn Hairstyle.steps(self) -> List<Cut> {
-  // The board can't hold the fringe in the back view.
-  claim every step in result { not (step.section is :fringe and step.view is :back) }
+  claim every step in result { step.can_be_held() }
 
   match self {
     :bob => bob

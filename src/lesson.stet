@@ -5,8 +5,9 @@ import ./haircut { Haircut }
 import ./head { Section }
 import ./words
 
-// A haircut that could have been made by the keys.
+// Only this module makes one, so no file brings in a cut that couldn't be made by the keys.
 pub type Lesson { pub readonly haircut: Haircut }
+  claim @haircut.could_be_made_by_keys()
 
 // What's wrong with a line, and how to correct it.
 pub table Problem | reason: Str {
@@ -34,6 +35,8 @@ pub fn text(steps: [Cut]) -> Text { steps.map(step => words.summary(step) + "\n"
 pub fn parse(contents: [u8]) -> Lesson {
   var haircut = Haircut.new([])
   for at, line in contents.utf8_lossy().lines() {
+    invariant haircut.could_be_made_by_keys()
+
     if line.is_blank() { continue }
     step = parse_step(line.trim()) catch problem { fail BadLine { number: at + 1, problem } }
     if not haircut.add(step) {
@@ -51,6 +54,8 @@ table why_nothing_was_cut(refusal: Refusal?) -> Problem {
 }
 
 fn parse_step(line: Str) -> Cut {
+  claim if succeeds { result.can_be_held() }
+
   // This stands for bytes that weren't UTF-8, such as the ° of an older Windows editor.
   if line.contains("\u{fffd}") { fail Problem.not_utf8 }
 

@@ -143,6 +143,10 @@ fn lesson_so_far(options: Options) -> Lesson {
 }
 
 pub fn main() -> u8 {
+  // A file is only ever replaced whole, and not until both files have been accepted.
+  claim never uses files except [io.read, io.save]
+  claim before io.save(_, _, _) { first_aim returned _ and lesson_so_far returned _ }
+
   options = cli.read<Options>("haircut") catch e { return cli.report(e) }
   var app = App.new(first_aim(options), lesson_so_far(options), options.lesson?.text()) catch bad {
     return io.report(1, "haircut: {system.unquoted_line(bad.message)}")
