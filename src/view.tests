@@ -560,3 +560,10 @@ test "a terminal that starts small ignores all but q" {
   expect session.has_quit() and app.work.steps.is_empty()
   expect screen.words().list().join(" ") == "Make the terminal at least 80 by 24."
 }
+
+test "a saved lesson reopens with exactly its steps and hair" (moves: Moves) {
+  work = app_after(moves.map(move => move.keys + "\r").join("")).work
+  reopened = App.new(:no_target, lesson.parse(lesson.text(work.steps)))
+  expect reopened.work.steps == work.steps and reopened.work.hair == work.hair
+  expect reopened.hold == (work.steps.last() else app_after("").hold)
+}

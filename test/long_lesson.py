@@ -1,6 +1,7 @@
 #!/usr/bin/env python3
 # Shaves the head half a centimeter at a time on a large terminal, with the card going to a file.
-# Then follows that card's words in a second run, which has to print the same card.
+# Then follows that card's words in a second run, which has to print the same card. So does the
+# lesson's file, which is then followed as a target.
 import fcntl
 import os
 import pty
@@ -23,14 +24,14 @@ def watch_screen(keyboard, is_drawn):
         pass
 
 
-def card_after(keys, rows, columns):
+def card_after(keys, rows, columns, *options):
     keyboard, terminal = pty.openpty()
     fcntl.ioctl(terminal, termios.TIOCSWINSZ, struct.pack("HHHH", rows, columns, 0, 0))
     is_drawn = threading.Event()
 
     with open("card.txt", "wb") as card:
         program = subprocess.Popen(
-            [os.environ["PROGRAM"]],
+            [os.environ["PROGRAM"], *options],
             stdin=terminal,
             stdout=card,
             stderr=terminal,
@@ -73,10 +74,17 @@ def keys_to_follow(card):
 # The head is turned for the last four sections, whose lift shows from the back.
 holds = ["1", "2", "3", "4", "5v", "6", "7", "8"]
 shave = UP * 3 + "".join(hold + PAGE_DOWN * 11 + ("\r" + LEFT) * 64 for hold in holds)
-text = card_after(shave + "uccq", 60, 200)
+text = card_after(shave + "uccq", 60, 200, "--lesson", "shave.txt")
 
 steps = int(re.match(r"TEACHING CARD: Blunt bob, (\d+) steps\n", text)[1])
 assert steps > 300 and text.count("STEP ") == steps, steps
 assert text.count("overcut by") == 8 and "\x1b" not in text
 
 assert card_after(keys_to_follow(text) + "q", 24, 80) == text, "following the card gave another"
+
+assert card_after("q", 24, 80, "--lesson", "shave.txt") == text, "reopening the lesson gave another"
+
+# Following the file as a target matches it, and overcuts nothing on the way.
+followed = card_after("s\r" * steps + "q", 24, 80, "--target", "shave.txt")
+assert followed.startswith("TEACHING CARD: shave, ") and followed.count(" matches\n") == 8
+assert "overcut" not in followed
