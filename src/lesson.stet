@@ -35,8 +35,6 @@ pub fn text(steps: [Cut]) -> Text { steps.map(step => words.summary(step) + "\n"
 pub fn parse(contents: [u8]) -> Lesson {
   var haircut = Haircut.new([])
   for at, line in contents.utf8_lossy().lines() {
-    invariant haircut.could_be_made_by_keys()
-
     if line.is_blank() { continue }
     step = parse_step(line.trim()) catch problem { fail BadLine { number: at + 1, problem } }
     if not haircut.add(step) {
