@@ -75,7 +75,8 @@ fn in_sight(cut: Cut) -> Cut {
 // This only sets the cut up. The trainee looks at it, and makes it herself.
 pub fn App.hold_suggestion(edit self) {
   // Turning the head would make it a different cut, which might overcut.
-  claim @hold == (@suggestion() else old @hold)
+  claim if @target is some(target) { @hold == (target.suggest(@work.hair) else old @hold) }
+  claim if @target is none { @hold == old @hold }
 
   if @suggestion() is some(step) { @hold = in_sight(step) }
 }
