@@ -1,7 +1,10 @@
 # Notes
 
 ## Open questions
-None.
+- Should a mirror image ever be suggested where it overcuts? The ticket that added them holds one
+  back only for a ✓, or if it takes nothing off. But rule 5 forbids one that would overcut or whose
+  section is overcut, and rule 12 needs that for a target whose sides differ. The rules stand, so
+  the trainer's next step is suggested in its place. With no target, nothing counts as overcut.
 
 ## Rules that must always hold
 1. A cut never makes hair longer.
@@ -20,6 +23,9 @@ None.
     stops, the file holds one whole save.
 11. No file brings in a cut that I couldn't make by the keys, and a rejected file is left untouched.
 12. From a new head, following the suggestions matches any target, and never overcuts.
+13. If two sections were even, a cut in one and its mirror image in the other leave them even, strand
+    for strand.
+14. A suggestion changes neither my hair nor my steps until I press Enter.
 
 ## Other rules
 - An area is one of the eight sections, and it's overcut as soon as one strand is a millimeter short.
@@ -47,7 +53,8 @@ None.
 - A notice that a key did nothing shows below any warning, until the next key.
 - The card judges every step against the target in its title, which is the one that's chosen when
   it's shown or printed.
-- Suggestions are the trainer's own steps, in the trainer's order.
+- The mirror image of my last step is suggested first, however that step came to be last. Other
+  suggestions are the trainer's own steps, in the trainer's order.
 - Undo isn't a cut: it brings the hair back, and takes the step off the card.
 - No card is printed after Ctrl-C, or if nothing was cut. So `--card` prints nothing for an empty
   lesson, and exits with 0.
@@ -60,7 +67,8 @@ None.
   and not the target. If something else changes the file meanwhile, the last save wins.
 - A save that failed is tried again at the next change of steps or at `q`, but not at
   Ctrl-C. "NOT SAVED" and the reason have the bottom row, on the card and the help too.
-- With no target, `s` does nothing and isn't listed, and the third picture doesn't show the held cut.
+- With no target, only mirror images are suggested, and `s` is listed even when there's none. The
+  third picture doesn't show the held cut.
 - Partings run midway between the roots of two sections, on the near half of the head. The hairline
   isn't drawn, and cards have no partings.
 - Ctrl-C quits even while the help is showing. Any other key, including `q`, only closes it.
