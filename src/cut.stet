@@ -77,6 +77,11 @@ pub spec fn Cut.can_be_held(self) -> Bool {
     and not (@section is :fringe and @view is :back)
 }
 
+// The same cut on the other side of the head, where its line has to tilt the other way.
+pub fn Cut.mirror(self) -> Cut? {
+  Cut { ..self, section: try @section.opposite(), tilt: -@tilt }
+}
+
 // The side view shows whichever side is being held.
 pub fn Cut.camera(self) -> Camera {
   if @view is :back { :back } else if @section.bearing < 0 { :right } else { :left }

@@ -234,3 +234,47 @@ test "a step's line has the stated angle to the combed hair itself, at every lif
 test "any step is true as worded" (cut: Cut) {
   if is_step(cut) { expect_stated_angle(cut) }
 }
+
+test "a mirror image has the other section and the opposite tilt, and is otherwise the same" {
+  (left, right) =
+    each((Section.left_side, Section.right_side), (Section.left_top, Section.right_top))
+  cut = Cut { section: left, view: :back, lift: 90, length: 50, tilt: -15 }
+  image = Cut { section: right, view: :back, lift: 90, length: 50, tilt: 15 }
+  expect cut.mirror() == image and image.mirror() == cut
+}
+
+test "a cut down the middle of the head has no mirror image" {
+  section = each(Section.nape, Section.back, Section.crown, Section.fringe)
+  expect Cut { section, length: 100, tilt: 25 }.mirror() is none
+}
+
+// Each of a section's strands, and the one that grows in the same place on the other side.
+fn twins(section: Section) -> List<(Size, Size)> {
+  var pairs = List<(Size, Size)>()
+  for strand, root in roots {
+    if root.section != section { continue }
+    reflected = vec3(root.at.x, -root.at.y, root.at.z)
+    twin = roots.find_where(other => (other.at - reflected).length() < 1e-9) else panic("no twin")
+    pairs.push((strand, twin))
+  }
+
+  pairs
+}
+
+// A cut leaves each strand at the shorter of its length and its length on a new head after that
+// cut. So a pair of cuts that keeps a new head even keeps any even hair so. The right side's holds
+// are all tried too, as the mirror images.
+test "a cut and its mirror image leave the sides even, for every hold that the keys can reach" {
+  (section, view) = (each(Section.left_side, Section.left_top), each(View.all))
+  lift = 15 * each(0..=12)
+  pairs = twins(section)
+  for length in 5..=320 by 5 {
+    for tilt in -75..=75 by 5 {
+      cut = Cut { section, view, lift, length, tilt }
+      image = cut.mirror() else panic("it has no mirror image")
+      lengths = Hair.uncut().after(cut).after(image).lengths
+      expect image.refusal() == cut.refusal() and image.mirror() == cut
+      expect pairs.all(((strand, twin)) => lengths[strand] == lengths[twin])
+    }
+  }
+}

@@ -42,6 +42,17 @@ pub fn Section.guide_root(self) -> Root { Root { section: self, at: @guide() } }
 // The level direction that points away from the head at this section.
 pub fn Section.outward(self) -> Point { on_scalp(@bearing, 90) / skull_radius }
 
+// The same section on the other side of the head. Those down the middle have none.
+pub fn Section.opposite(self) -> Section? {
+  match self {
+    :left_side => :right_side
+    :right_side => :left_side
+    :left_top => :right_top
+    :right_top => :left_top
+    :nape | :back | :crown | :fringe => none
+  }
+}
+
 // The degrees between one root and the next, and the descent of the highest.
 const bearing_gap = 15
 const descent_gap = 12
