@@ -6,6 +6,7 @@ import ./hair { Hair }
 import ./haircut { Haircut }
 import ./head { Section }
 import ./lesson { Lesson }
+import ./suggestion { Suggestion }
 import ./target { Target, Verdict }
 
 const first_hold = Cut { section: :nape, length: 100 }
@@ -57,7 +58,7 @@ pub fn App.new(aim: Aim, so_far: Lesson = Lesson.empty(), lesson_file: Text? = n
 
 pub fn App.verdict(self, section: Section) -> Verdict? { @target?.judge(@work.hair, section) }
 
-pub fn App.suggestion(self) -> Cut? { (try @target).suggest(@work.hair) }
+pub fn App.suggestion(self) -> Suggestion? { suggestion.next(@work, try @target) }
 
 // The hair stays as it is, to be judged against the new target.
 pub fn App.next_style(edit self) {
@@ -75,10 +76,13 @@ fn in_sight(cut: Cut) -> Cut {
 // This only sets the cut up. The trainee looks at it, and makes it herself.
 pub fn App.hold_suggestion(edit self) {
   // Turning the head would make it a different cut, which might overcut.
-  claim if @target is some(target) { @hold == (target.suggest(@work.hair) else old @hold) }
+  claim if @target is some(target) {
+    @hold == (suggestion.next(@work, target)?.step else old @hold)
+  }
+
   claim if @target is none { @hold == old @hold }
 
-  if @suggestion() is some(step) { @hold = in_sight(step) }
+  if @suggestion() is some(suggested) { @hold = in_sight(suggested.step) }
 }
 
 pub fn App.choose_next(edit self, steps: Int) {

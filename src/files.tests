@@ -292,3 +292,19 @@ test "q and Ctrl-C work in a terminal that's too small" {
     expect board.stdout().contains("TEACHING CARD: Blunt bob, 1 step") == (key == "q")
   })
 }
+
+test "only the last step is mirrored, whether it's last by a cut, an undo or opening the lesson" {
+  with_pixie(() => {
+    mirror_row = "Suggested: Left top, side view: lift 0°, line at 24.0 cm, tilt -10° (mirror)"
+    board = open_board("--lesson mine.txt")
+    press(board, "8{"\x1b[C".repeat(28)},,\r", mirror_row)
+    press(board, "1v{"\x1b[D".repeat(28)}..\r", "Suggested: {nape_line.trim()}")
+    expect read_file("mine.txt")
+      == "Right top, side view: lift 0°, line at 24.0 cm, tilt +10°\n"
+        + "Nape, back view: lift 0°, line at 10.0 cm, tilt 0°\n"
+
+    press(board, "u", mirror_row)
+    expect exit_code_after(board, "q") == 0
+    expect screen(open_board("--lesson mine.txt")).contains(mirror_row)
+  })
+}

@@ -132,3 +132,11 @@ test "--style none opens the board with no target" {
   Stdin.after(1s, "\rq")
   expect main() == 0 and Stdout.out.contains("TEACHING CARD: No target, 1 step\n")
 }
+
+test "a trainer's card keeps her order, though the suggestions go from side to side" {
+  run_as_written()
+  Env.arguments = ["--style", "a-line", "--card"]
+  expect main() == 0
+  expect pupil.cuts_on(Stdout.out.utf8_lossy()).map(step => step.section)
+    == [:nape, :back, :crown, :left_side, :left_top, :right_side, :right_top, :fringe]
+}

@@ -199,7 +199,11 @@ fn verdict_run(verdict: Verdict?) -> Run {
 
 fn suggestion(app: App) -> Text {
   if app.target is none { return "" }
-  if app.suggestion() is some(step) { return "Suggested: {words.summary(step)}" }
+  if app.suggestion() is some(suggested) {
+    mark = if suggested.is_mirror { " (mirror)" } else { "" }
+    return "Suggested: {words.summary(suggested.step)}{mark}"
+  }
+
   if Section.all.all(section => app.verdict(section) == :matches) {
     "Every section matches the target. Press c for your card."
   } else {

@@ -8,6 +8,7 @@ import ./hairstyle { Hairstyle }
 import ./head { roots }
 import ./lesson
 import ./practice { pixie, pixie_keys, pixie_text }
+import ./pupil
 import ./sketch { Ink }
 
 const up = "\x1b[A"
@@ -129,7 +130,15 @@ test "s does nothing once there's no suggestion" {
 test "the suggestions lead to each style" {
   style = each(Hairstyle.all)
   (app, screen) = typed("t".repeat(Int(style)) + "s\r".repeat(style.steps().size))
-  expect app.work.steps == style.steps()
+
+  // A step on the right comes straight after its mirror image, and the rest keep their order.
+  order = if style is :long_layers {
+    [0, 1, 2, 3, 4, 5, 6, 7, 8, 10, 9, 11, 12][..]
+  } else {
+    [0, 1, 2, 3, 5, 4, 6, 7][..]
+  }
+
+  expect app.work.steps == order.map(at => style.steps()[at])
   expect app.target?.goal.hair == app.work.hair
   expect screen.count("✓") == 8 and screen.contains("Every section matches")
 }
@@ -270,6 +279,26 @@ fn described(cut: Cut) -> Text {
   "{cut.section.title}, {cut.view.name} view: lift {cut.lift}°, line at {in_centimeters(cut.length)}, tilt {tilt}°"
 }
 
+// The row below the one that says what's held.
+fn suggested_row(screen: Str) -> Text {
+  rows = screen.lines()
+  holding = rows.find_where(row => row.starts_with("Holding:")) else panic("nothing is held")
+  rows[holding + 1].trim_end()
+}
+
+// This goes by the sections' names and the strands, and not by `mirror` or `judge`.
+fn expected_mirror(app: App) -> Cut? {
+  last = try app.work.steps.last()
+  (side, some(part)) = last.section.title.cut(' ') else return none
+  title = "{if side == "Left" { "Right" } else { "Left" }} {part}"
+  section = Section.all.first_where(other => other.title == title) else panic("no {title}")
+  image = Cut { ..last, section, tilt: -last.tilt }
+  (before, after) = (app.work.hair, app.work.hair.after(image))
+  if after == before { return none }
+  (least, most) = error_range(before, app.aim, section)
+  if least >= 0 and most > 5 and error_range(after, app.aim, section).0 >= 0 { image } else { none }
+}
+
 // The verdicts are worked out here from the strands, and not by `judge`.
 fn expect_words(frame: tui.Frame, app: App) {
   screen = frame.text().words().list().join(" ")
@@ -288,8 +317,11 @@ fn expect_words(frame: tui.Frame, app: App) {
 
   expect screen.contains("Every section matches") == (unfinished.is_empty() and overcut.is_empty())
   expect screen.contains("Suggested:") == not unfinished.is_empty()
-  if app.suggestion() is some(step) {
-    expect screen.contains("Suggested: {described(step)}") and unfinished.has(step.section)
+  if expected_mirror(app) is some(image) {
+    expect suggested_row(frame.text()) == "Suggested: {described(image)} (mirror)"
+  } else if app.target?.suggest(app.work.hair) is some(step) {
+    expect suggested_row(frame.text()) == "Suggested: {described(step)}"
+    expect unfinished.has(step.section)
   }
 
   // The warning depends only on the hair and the hold, whatever else the board has to say.
@@ -334,6 +366,7 @@ table Move     | keys: Text {
   next_section | "\t"
   fringe       | "4"
   right_side   | "7"
+  left_top     | "6"
   turn         | "v"
   raise        | "\x1b[A\x1b[A\x1b[A"
   lower        | "\x1b[B"
@@ -464,7 +497,9 @@ test "the board is true for any file's target" (inventing: Moves, moves: Moves) 
 
 test "following the suggestions matches any file's target, and never overcuts" (inventing: Moves) {
   var app = App.new(invented(inventing)), session = ui.Session.new((80, 24))
-  for _ in goal_of(app.aim).steps {
+
+  // Each of the trainer's steps may be followed by a mirror image that isn't one of them.
+  for _ in 0..2 * goal_of(app.aim).steps.size {
     session.send_keys("s")
     if render(edit session, edit app).contains("Suggested:") { session.send_keys("\r") }
     expect not render(edit session, edit app).contains("OVERCUT")
@@ -566,4 +601,55 @@ test "a saved lesson reopens with exactly its steps and hair" (moves: Moves) {
   reopened = App.new(:no_target, lesson.parse(lesson.text(work.steps)))
   expect reopened.work.steps == work.steps and reopened.work.hair == work.hair
   expect reopened.hold == (work.steps.last() else app_after("").hold)
+}
+
+test "the suggestions go from side to side" {
+  (app, screen) = typed("s\r".repeat(4), :built_in(:a_line))
+  expect described(app.work.steps[3]) == "Left side, side view: lift 0°, line at 15.5 cm, tilt +20°"
+  expect suggested_row(screen)
+    == "Suggested: Right side, side view: lift 0°, line at 15.5 cm, tilt -20° (mirror)"
+
+  (done, finished) = typed("s\r".repeat(8), :built_in(:a_line))
+  expect finished.count("✓") == 8
+  expect pupil.cuts_on(done.card().join("\n")).map(step => step.section)
+    == [:nape, :back, :crown, :left_side, :right_side, :left_top, :right_top, :fringe]
+}
+
+const bobs_first_row = "Suggested: Nape, back view: lift 0°, line at 8.0 cm, tilt 0°"
+
+test "my own cut is mirrored, and nothing is cut until Enter" {
+  keys = keys_to_hold(Cut { section: :right_top, length: 240, tilt: 10 }) + "\r"
+  image = "Left top, side view: lift 0°, line at 24.0 cm, tilt -10°"
+  expect suggested_row(screen_after(keys)) == "Suggested: {image} (mirror)"
+
+  (app, held) = typed(keys + "s")
+  expect held.contains("Holding:   {image}") and held.contains("Left top  +5.8 cm")
+  expect app.work.steps.size == 1 and app.work.hair == app_after(keys).work.hair
+
+  made = screen_after(keys + "s\r")
+  expect made.contains("Left top  +3.4 cm") and made.contains("Right top  +3.4 cm")
+  expect suggested_row(made) == bobs_first_row
+}
+
+test "a section that's already done isn't cut to match the other" {
+  screen = screen_after(keys_to_hold(Cut { section: :right_side, length: 160 }) + "\r5{left}\r")
+  expect screen.contains("Left side ✓") and screen.contains("Right side ✓")
+  expect suggested_row(screen) == bobs_first_row
+}
+
+test "the longest suggestion fits" {
+  cut = Cut { section: :left_side, view: :back, lift: 135, length: 140, tilt: -10 }
+  expect suggested_row(typed(keys_to_hold(cut) + "\r", :built_in(:crop)).1)
+    == "Suggested: Right side, back view: lift 135°, line at 14.0 cm, tilt +10° (mirror)"
+}
+
+test "an overcut isn't suggested for the other side, until the target is one that it suits" {
+  expect suggested_row(screen_after("5\r")) == bobs_first_row
+  expect suggested_row(screen_after("5\rtttt"))
+    == "Suggested: Right side, side view: lift 0°, line at 10.0 cm, tilt 0° (mirror)"
+}
+
+test "the board is true after any move from a mirror image" {
+  own_cut = keys_to_hold(Cut { section: :right_top, length: 240, tilt: 10 }) + "\r"
+  expect_true_boards(:built_in(:bob), (80, 24), [own_cut, each(Move.all).keys, "s\r", "u"])
 }
