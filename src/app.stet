@@ -58,7 +58,7 @@ pub fn App.new(aim: Aim, so_far: Lesson = Lesson.empty(), lesson_file: Text? = n
 
 pub fn App.verdict(self, section: Section) -> Verdict? { @target?.judge(@work.hair, section) }
 
-pub fn App.suggestion(self) -> Suggestion? { suggestion.next(@work, try @target) }
+pub fn App.suggestion(self) -> Suggestion? { suggestion.next(@work, @target) }
 
 // The hair stays as it is, to be judged against the new target.
 pub fn App.next_style(edit self) {
@@ -76,11 +76,7 @@ fn in_sight(cut: Cut) -> Cut {
 // This only sets the cut up. The trainee looks at it, and makes it herself.
 pub fn App.hold_suggestion(edit self) {
   // Turning the head would make it a different cut, which might overcut.
-  claim if @target is some(target) {
-    @hold == (suggestion.next(@work, target)?.step else old @hold)
-  }
-
-  claim if @target is none { @hold == old @hold }
+  claim @hold == (suggestion.next(@work, @target)?.step else old @hold)
 
   if @suggestion() is some(suggested) { @hold = in_sight(suggested.step) }
 }

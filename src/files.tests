@@ -308,3 +308,27 @@ test "only the last step is mirrored, whether it's last by a cut, an undo or ope
     expect screen(open_board("--lesson mine.txt")).contains(mirror_row)
   })
 }
+
+test "a style is invented from side to side, and a mirrored cut is an ordinary step" {
+  with_pixie(() => {
+    cut = "Left side, back view: lift 90°, line at 5.0 cm, tilt -15°"
+    image = "Right side, back view: lift 90°, line at 5.0 cm, tilt +15°"
+    board = open_board("--style none --lesson new.txt")
+    opened = screen(board)
+    expect opened.contains("s suggested cut")
+    board.type_text("s")
+    wait(1s)
+    expect screen(board) == opened
+
+    press(board, "5v{"\x1b[A".repeat(6)}{"\x1b[D".repeat(10)}...\r", "Suggested: {image} (mirror)")
+    press(board, "s", "Holding:   {image}")
+    expect read_file("new.txt") == "{cut}\n"
+    board.type_text("\r")
+    expect becomes_true(1s, () => not screen(board).contains("Suggested"))
+    expect exit_code_after(board, "q") == 0 and read_file("new.txt") == "{cut}\n{image}\n"
+    expect not board.stdout().contains("mirror")
+    for verdict in ["✓", "×", "OVERCUT", "overcut", "Careful", "match", "too long"] {
+      expect not (board.terminal_output() + board.stdout()).contains(verdict)
+    }
+  })
+}

@@ -128,7 +128,7 @@ fn board(edit app: App) {
   ui.label(warning(app), style: Style { color: :yellow })
   ui.label(app.notice, style: Style { color: :yellow })
   key_line(hold_keys)
-  key_line(other_keys.filter(((key, _)) => key != "s" or app.target is not none))
+  key_line(other_keys)
   handle_keys(edit app)
 }
 
@@ -198,12 +198,12 @@ fn verdict_run(verdict: Verdict?) -> Run {
 }
 
 fn suggestion(app: App) -> Text {
-  if app.target is none { return "" }
   if app.suggestion() is some(suggested) {
     mark = if suggested.is_mirror { " (mirror)" } else { "" }
     return "Suggested: {words.summary(suggested.step)}{mark}"
   }
 
+  if app.target is none { return "" }
   if Section.all.all(section => app.verdict(section) == :matches) {
     "Every section matches the target. Press c for your card."
   } else {

@@ -295,6 +295,7 @@ fn expected_mirror(app: App) -> Cut? {
   image = Cut { ..last, section, tilt: -last.tilt }
   (before, after) = (app.work.hair, app.work.hair.after(image))
   if after == before { return none }
+  if app.aim is :no_target { return image }
   (least, most) = error_range(before, app.aim, section)
   if least >= 0 and most > 5 and error_range(after, app.aim, section).0 >= 0 { image } else { none }
 }
@@ -508,17 +509,25 @@ test "following the suggestions matches any file's target, and never overcuts" (
   expect render(edit session, edit app).count("✓") == 8
 }
 
-test "with no target, nothing is judged or suggested after any keys" (moves: Moves) {
+test "with no target, nothing is judged, and only mirror images are suggested, after any keys" (
+  moves: Moves,
+) {
   var app = App.new(:no_target), session = ui.Session.new((80, 24))
   for keys in [pixie_keys] + moves.filter(move => move is not :next_style).map(move => move.keys) {
     session.send_keys(keys)
     frame = draw(edit session, edit app)
-    for judgment in ["✓", "×", " cm  ", "vercut", "OVERCUT", "uggest", "Careful", "more", "match"] {
+    for judgment in ["✓", "×", " cm  ", "vercut", "OVERCUT", "Careful", "more", "match"] {
       expect not frame.text().contains(judgment)
     }
 
-    expect glyphs(frame)
-      .all(row => row.all(glyph => { glyph.char == ' ' or glyph.style.color is not :red | :green }))
+    expected = expected_mirror(app).map(image => "Suggested: {described(image)} (mirror)") else ""
+    expect suggested_row(frame.text()) == expected and frame.text().contains("s suggested cut")
+
+    // That row is all that's green.
+    runs = frame.runs().flat_map(row => row.filter(run => not run.text.is_blank()))
+    expect runs.all(run => run.style.color is not :red)
+    expect runs.filter(run => run.style.color is :green).map(run => run.text).join("").trim()
+      == expected
   }
 }
 
@@ -537,7 +546,7 @@ test "with no target, the third picture is my hair from the other view" {
   expect third == glyphs(diagram.fallen(app.work.hair, none, camera, third[0].size, third.size))
 }
 
-test "with no target, cuts are still refused, and s does nothing" {
+test "with no target, cuts are still refused, and s does nothing on a new head" {
   (app, screen) = typed(steep_hold + "s\r", :no_target)
   expect screen.contains(steep_warning) and screen.contains(steep_notice)
   expect app.work.steps.is_empty()
@@ -652,4 +661,14 @@ test "an overcut isn't suggested for the other side, until the target is one tha
 test "the board is true after any move from a mirror image" {
   own_cut = keys_to_hold(Cut { section: :right_top, length: 240, tilt: 10 }) + "\r"
   expect_true_boards(:built_in(:bob), (80, 24), [own_cut, each(Move.all).keys, "s\r", "u"])
+}
+
+test "with no target, the row is empty and s does nothing unless a mirror image takes hair off" {
+  // The second cut on the sides is at 12.0 cm, and the nape's is tilted +25°.
+  sides = "7\r5{right.repeat(4)}\r"
+  nape = "1v{left.repeat(4)},,,,,\r"
+  (keys, steps) = each((sides, 2), (sides + nape, 3))
+  (app, screen) = typed(keys, :no_target)
+  expect app.work.steps.size == steps and suggested_row(screen) == ""
+  expect typed(keys + "s", :no_target).1 == screen
 }
