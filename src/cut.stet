@@ -79,6 +79,17 @@ pub spec fn Cut.can_be_held(self) -> Bool {
 
 // The same cut on the other side of the head, where its line has to tilt the other way.
 pub fn Cut.mirror(self) -> Cut? {
+  claim (result is none) == (@section is :nape | :back | :crown | :fringe)
+
+  // It's as high on the head, and as far around it the other way.
+  claim if result is some(image) {
+    image.section.descent == @section.descent and image.section.bearing == -@section.bearing
+  }
+
+  claim if result is some(image) {
+    (image.view, image.lift, image.length, image.tilt) == (@view, @lift, @length, -@tilt)
+  }
+
   Cut { ..self, section: try @section.opposite(), tilt: -@tilt }
 }
 

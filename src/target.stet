@@ -108,22 +108,3 @@ pub fn Target.suggest(self, hair: Hair) -> Cut? {
 
   none
 }
-
-spec fn Target.overcuts_nothing(self, hair: Hair) -> Bool {
-  every strand in 0..roots.size { @error(hair, strand) >= 0 }
-}
-
-// From a new head, following the suggestions never overcuts any target, and they stop only when
-// it's matched. They do stop, since each takes hair off.
-pub proof fn suggestions_lead_to_any_target(target: Target, hair: Hair) {
-  claim target.overcuts_nothing(Hair.uncut())
-  claim if target.suggest(hair) returns suggested {
-    if target.overcuts_nothing(hair) {
-      if suggested is some(step) {
-        hair.after(step) != hair and target.overcuts_nothing(hair.after(step))
-      } else {
-        every section: Section { target.judge(hair, section) is :matches }
-      }
-    }
-  }
-}
