@@ -38,6 +38,15 @@ and gray would come off. Green dots are where the target's strands end. Overcut 
 end in × where they hang. `+3.0 cm` beside a section is the most that any of its strands is too long
 by.
 
+## Matching the other side
+When your last step is in Left side, Right side, Left top or Right top, the board suggests its mirror
+image, marked `(mirror)`. That's the same view, lift and line on the other side, with the opposite
+tilt. It needn't be one of the trainer's steps, so your card may differ from hers. Once it's cut,
+it's an ordinary step.
+
+It isn't suggested if it would take nothing off, if that section has a ✓ or is overcut, or if it
+would overcut. You get the trainer's next step then, or an empty row if there's no target.
+
 ## Keeping a lesson
 With `--lesson FILE`, your steps are saved whenever they change, so Ctrl-C loses nothing. The first
 cut creates the file. The next time, the board opens with those cuts made, and `u` goes back through
@@ -47,8 +56,8 @@ If a save fails, "NOT SAVED" shows until one succeeds. `q` tries once more, and 
 it prints your card, says why and exits with 1.
 
 ## Inventing a style, and handing it out
-1. Cut it with no target. Nothing is judged or suggested, and the third picture shows your hair from
-   the other view.
+1. Cut it with no target. Nothing is judged, only mirror images are suggested, and the third picture
+   shows your hair from the other view.
 
        out/haircut --style none --lesson "House pixie.txt"
 
@@ -107,10 +116,13 @@ describe wrongly. It warns you, and Enter leaves your hair, your card and your h
   is that of the worst strand, and the target is always that of the chosen style or file.
 - The strands that count as overcut are exactly those shorter than the target's, so a section has
   one just when it's judged overcut. Drawing the marks and showing the verdicts are only tested.
-- A suggested cut is one of the trainer's steps. It's never refused or in an overcut section, always
-  takes something off, and takes no hair that the target needs. There's a suggestion whenever some
-  section is too long and isn't overcut. Holding it sets up exactly that cut. The order of the
-  suggestions and their wording are only tested.
+- A suggested cut is the last step's mirror image or one of the trainer's steps. It's never refused
+  or in an overcut section, always takes something off, and takes no hair that the target needs.
+  There's a suggestion whenever some section is too long and isn't overcut. Holding it sets up
+  exactly that cut. The order of the trainer's steps and the wording are only tested.
+- A mirror image has the same view, lift and line, the opposite tilt, and the same section on the
+  other side. It's suggested exactly when it takes hair off and, if there's a target, its section is
+  too long and wouldn't end up overcut. That it leaves the two sides even is only tested.
 - A haircut's steps gain each cut that took hair off, and undo removes the last. Repeating them on a
   new head gives the same hair. Putting them on the card is only tested.
 - Every step that's read from a file has a view, lift, line and tilt that the keys can hold, isn't
@@ -129,7 +141,8 @@ These cover the calls that finish. Nothing proves that the program can't panic.
   a separate calculation for every hold that the keys can reach. At every lift and tilt, a step's
   angle is measured in three dimensions, from the way that the hair is combed. For chosen and
   generated cuts, each held strand is followed to see that it ends at the line or never meets it.
-  Each strand's section is tested too.
+  Each strand's section is tested too. For every hold that the keys can reach, a cut and its mirror
+  image leave a new head even, strand for strand.
 - **The pictures.** For chosen and generated haircuts, they're read back from their braille, and
   compared with the strands, the line, the partings and the marks to within one dot. A strand that's
   hidden behind others can't be checked that way.
