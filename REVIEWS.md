@@ -1,0 +1,40 @@
+# Reviews
+
+## 2027-01-09, after mirror images were added
+**No bug found.**
+
+### What I tried
+All of it was through the built program, in a terminal or with `--card`.
+- 40 sessions of random keys, with random target files or none, against a separate model of the hair
+  and the rules. The hold, verdicts, suggestion and saved file agreed at all 800 checks, of which 135
+  had a mirror image. The keys included undo, a new head, the help, the card, and reopening after
+  Ctrl-C. The pictures I checked only by eye.
+- Files with odd numbers, line ends, encodings and names, a repeated step, two files joined, a file
+  cut short, and a card given as a target.
+- A lesson reached through a link, replaced while open, open on two boards, used as its own target,
+  and in a folder that's missing. Ctrl-C straight after a cut, and a closed terminal.
+- Shrinking the terminal on the card and on the question before a new head, pasted keys, and piping
+  the card.
+- A lesson of 2,230 steps. Marking it against itself takes 0.7 s, and following it doesn't lag.
+
+### For the owner to decide
+NOTES.md or README.md allows each of these, but each could hurt a user. The worst is first.
+1. **Should a board overwrite a lesson that has changed since it was opened?** Open `--lesson two.txt`
+   on two boards. Make three cuts on one and quit, then make one cut on the other and quit. Both exit
+   with 0, and the file has only that one cut, with no warning. A trainer's edits to the file are
+   lost in the same way if her board is still open.
+2. **Should Ctrl-C say when it loses steps?** With `--lesson later/m.txt` and no folder `later`, cut
+   and press Ctrl-C. "NOT SAVED" goes with the board, and there's no card or message. README.md says
+   that with `--lesson` "Ctrl-C loses nothing", which holds only while saves succeed.
+3. **Should a step say when it misses hair that grows beyond the line?** "Fringe, side view: lift 0°,
+   line at 3.0 cm, tilt 0°" leaves the fringe's lowest row uncut, at 10 cm. The picture shows it, but
+   there's no warning and the card says only "Cut at 3.0 cm". A trainer could hand that out as a style.
+4. **Should the last line of a file need its `°` or line end?** A copy that's cut short inside
+   `tilt -55°` ends in `tilt -5`, and is accepted as that other cut. The board's own saves are whole.
+
+### Smaller things
+- A good step followed by ` (mirror)` or a no-break space is rejected with "this tilt can't be held",
+  though its tilt is right. So is a file of steps whose lines end in a carriage return alone.
+- At 80 columns, a long path pushes the reason off the "NOT SAVED" row.
+- NOTES.md says that a strand that grows beyond the line is missed. It's cut if it then curves across
+  the line, as in "Crown, side view: lift 0°, line at 2.0 cm, tilt -30°". That's what rule 2 asks for.
