@@ -99,41 +99,55 @@ describe wrongly. It warns you, and Enter leaves your hair, your card and your h
   The line is still drawn, so tilt it less.
 
 ## What's proved
-- A cut never lengthens a strand, and changes none outside the held section. Unless the cut is
-  refused, a held strand is shortened to the first millimeter at which it's across the line, however
-  far out that is, and is otherwise left alone. So a line that it crosses and recrosses within a
-  millimeter can miss it. Where the line and the strand lie is only tested.
-- A cut is refused exactly when its view doesn't show the lift, or the measured strand wouldn't first
-  cross the line at the stated length. A cut that takes hair off leaves that strand at the stated
-  length, unless it was shorter already. The line's angle to the hair is only tested.
-- A refused cut changes neither the hair nor the steps, and stays held. No haircut has a refused
-  step, though for a trainer's steps that's checked each time that a style is loaded. The warnings
-  and notices are only tested.
-- Of the board's actions, only a cut, an undo and a new head change the hair or its steps. A cut
-  makes the one that's held. Which key does which is only tested.
-- A section is judged overcut exactly when one of its strands is shorter than the target's. It
-  matches exactly when none is shorter, and none is more than 5 mm longer. The amount in a verdict
-  is that of the worst strand, and the target is always that of the chosen style or file.
-- The strands that count as overcut are exactly those shorter than the target's, so a section has
-  one just when it's judged overcut. Drawing the marks and showing the verdicts are only tested.
-- A suggested cut is the last step's mirror image or one of the trainer's steps. It's never refused
-  or in an overcut section, always takes something off, and takes no hair that the target needs.
-  There's a suggestion whenever some section is too long and isn't overcut. Holding it sets up
-  exactly that cut. The order of the trainer's steps and the wording are only tested.
-- A mirror image has the same view, lift and line, the opposite tilt, and the same section on the
-  other side. It's suggested exactly when it takes hair off and, if there's a target, its section is
-  too long and wouldn't end up overcut. That it leaves the two sides even is only tested.
-- A haircut's steps gain each cut that took hair off, and undo removes the last. Repeating them on a
-  new head gives the same hair. Putting them on the card is only tested.
-- Every step that's read from a file has a view, lift, line and tilt that the keys can hold, isn't
-  refused, and takes hair off after those above it. The same is true of the board's own steps.
-  Writing their words and reading them back is only tested, as is that a good file is accepted.
-- For any target, a new head has nothing overcut, and a suggested cut keeps it so. The suggestions
-  then run out only when every section matches.
-- The program changes a file only by the library's call that replaces one whole, and not until it
-  has accepted the target and the lesson. What's saved, and when, is only tested.
+**Cutting**
+- A cut never lengthens a strand, and changes none outside the held section.
+- Unless the cut is refused, each held strand that reaches the line ends where it first crosses it.
+  Strands are checked at each millimeter, so one that crosses and comes back within that can be
+  missed.
+- A cut is refused exactly when its view doesn't show the lift, or its line wouldn't first cross the
+  measured strand at the stated length.
+- A cut that takes hair off leaves the measured strand at the stated length, unless it was shorter
+  already. That each section has such a strand is only tested.
+- A refused cut changes neither your hair nor your steps, and stays held.
 
-These cover the calls that finish. Nothing proves that the program can't panic.
+**Your steps**
+- Only a cut, an undo or a new head changes your hair or your steps. The cut that's made is the one
+  that you're holding.
+- Each cut that takes hair off is added to your steps, and undo removes the last. Repeating the steps
+  on a new head gives the same hair.
+- Every step, whether yours or a file's, is one that the keys can hold, that isn't refused, and that
+  takes hair off after those above it.
+
+**Judging**
+- A strand is overcut exactly when it's shorter than the target's, and a section exactly when one of
+  its strands is.
+- A section matches exactly when no strand is too short, and none is more than 5 mm too long.
+  Otherwise, the amount that it's off by is its worst strand's.
+- The target is the hair that the chosen style's steps make, or the chosen file's.
+
+**Suggestions**
+- A suggestion is your last step's mirror image, or one of the trainer's steps. Holding it sets up
+  exactly that cut.
+- It's never refused or in an overcut section. It always takes hair off, and none that the target
+  needs.
+- There's one whenever a section is too long and isn't overcut. So if you follow them from a new
+  head, nothing is overcut, and they run out only when every section matches.
+- A mirror image is in the same section on the other side, with the same view, lift and line, and the
+  opposite tilt. It's suggested exactly when it would take hair off. With a target, its section also
+  has to be too long, and not end up overcut. That it leaves the two sides even is only tested.
+
+**Files**
+- The program changes a file only by asking Stet's library to replace it whole, and never before it
+  has accepted the target and the lesson.
+
+**Where the proofs stop.** They cover the calls that finish, so nothing proves that the program can't
+crash. They also rely on these, which are only tested:
+- Where the strands and the line lie, and the line's angle to the hair.
+- Which key does what, which target is chosen, and the order in which the trainer's steps are
+  suggested.
+- All that you see: the pictures, marks, verdicts, warnings, wording and card.
+- That a file is read as it's written, with a good one accepted and a bad line reported, never
+  skipped. Also what's saved, and when. So it isn't proved that a reopened lesson has your steps.
 
 ## What's only tested
 - **The geometry.** At each of the 13 lifts, every strand is measured to see that it keeps its
