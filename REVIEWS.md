@@ -38,3 +38,36 @@ NOTES.md or README.md allows each of these, but each could hurt a user. The wors
 - At 80 columns, a long path pushes the reason off the "NOT SAVED" row.
 - NOTES.md says that a strand that grows beyond the line is missed. It's cut if it then curves across
   the line, as in "Crown, side view: lift 0°, line at 2.0 cm, tilt -30°". That's what rule 2 asks for.
+
+## 2027-01-09, a second look at the same code
+**No bug found.** The four questions above are still open.
+
+### What I tried
+I looked where the first review didn't. All but the last item was through the built program.
+- The pictures, read back and compared with a separate model, for random lessons and targets. On 100
+  boards of five sizes, the line was within 3° of its angle, and every × was within a column of its
+  place. On 200 cards, so were the crosses, and each "Don't copy this" had the right amount.
+- Files and folders that may not be read or written. Each is reported, and a read-only lesson is left
+  as it was, even by a new head.
+- Names that are very long, not UTF-8, or have control characters. Dangling, looping and hard links,
+  pipes as files, a limit on file size, a folder moved during a lesson, and a full or closed output.
+- Stray, modified and pasted keys on the board, the card, the help and the question before a new
+  head. Four signals, and terminals from 0 by 0 to 1,000 by 300.
+- Scrolling a card of 704 steps, which doesn't lag, and undoing them, which takes 0.05 s each.
+- README.md's gap that a strand can cross the line and come back within a millimeter. In a separate
+  exact calculation, that happens for none of the 233,696 cuts that the board allows.
+
+### For the owner to decide
+The notes allow both, but each could hurt a user. The worse is first.
+1. **Should undo have a way back, now that it changes the file?** README.md says that `u` "goes back
+   through" a reopened lesson, which can be read as browsing. Open a style of eight steps with
+   `--lesson`, press `u` eight times, and quit. The file is empty, with no question and no card. Enter
+   remakes only the step that was undone last. `n` asks before it does the same harm.
+2. **Should a lesson remember its target?** Finish `--style crop --lesson ana.txt`, with eight ✓, and
+   reopen it with just `--lesson ana.txt`. All eight sections are OVERCUT, and the card marks every
+   step "Don't copy this". The only clue is the title, "Blunt bob". She might start again, and so
+   empty a correct lesson.
+
+### Smaller things
+- With `--lesson m.txt >> m.txt`, a cut and `q` keep the steps, but the card is lost and it exits with 0.
+- A save parts a lesson from its hard links, which keep the old steps.
