@@ -1,8 +1,8 @@
 // These tests run the real main on a simulated machine, with a disk and a terminal.
 import extra/tui
 import server/scenarios {
-  CommandResult, HostProcess, becomes_true, read_file, run_command, set_disk_fault, start_command,
-  wait, write_file,
+  CommandResult, HostProcess, becomes_true, read_file, remove_file, run_command, set_disk_fault,
+  start_command, wait, write_file,
 }
 import ./main
 import ./practice { edited_pixie_text, pixie, pixie_keys, pixie_text }
@@ -330,5 +330,53 @@ test "a style is invented from side to side, and a mirrored cut is an ordinary s
     for verdict in ["✓", "×", "OVERCUT", "overcut", "Careful", "match", "too long"] {
       expect not (board.terminal_output() + board.stdout()).contains(verdict)
     }
+  })
+}
+
+const crown_line = "Crown, back view: lift 0°, line at 21.0 cm, tilt 0°\n"
+const changed_reason = "the file was changed by something else"
+
+fn bottom_row(board: HostProcess) -> Text { screen(board).lines()[23].trim_end() }
+
+test "a second board doesn't overwrite the first one's steps" {
+  with_pixie(() => {
+    (first, second) = (open_board("--lesson two.txt"), open_board("--lesson two.txt"))
+    expect exit_code_after(first, "s\rs\rs\rq") == 0
+    press(second, "\r", "Nape +2.0 cm")
+    expect read_file("two.txt") == nape_line + back_line + crown_line
+    expect bottom_row(second) == "NOT SAVED: {changed_reason}"
+
+    expect exit_code_after(second, "q") == 1
+    expect second.stdout().starts_with("TEACHING CARD: Blunt bob, 1 step\n")
+    expect second.terminal_output().contains("haircut: the lesson wasn't saved: {changed_reason}\r")
+    expect read_file("two.txt") == nape_line + back_line + crown_line
+  })
+}
+
+test "a lesson that's edited while it's open isn't saved until it's put back or deleted" {
+  with_pixie(() => {
+    board = open_board("--lesson mine.txt")
+    press(board, "s\r", "Nape ✓")
+    edited = nape_line.replace("8.0", "9.0")
+    write_file("mine.txt", edited)
+    press(board, "s\r", "NOT SAVED")
+    expect read_file("mine.txt") == edited
+
+    write_file("mine.txt", nape_line)
+    press(board, "s\r", "Crown  ✓")
+    expect read_file("mine.txt") == nape_line + back_line + crown_line
+    expect not screen(board).contains("NOT SAVED")
+
+    remove_file("mine.txt")
+    press(board, "s\r", "Left side ✓")
+    expect read_file("mine.txt")?.lines().size == 4
+  })
+}
+
+test "a lesson that opened with blank lines and Windows line ends still saves" {
+  with_pixie(() => {
+    write_file("mine.txt", each("", "\u{feff}") + "\r\n{nape_line.trim()}\r\n\r\n")
+    expect exit_code_after(open_board("--lesson mine.txt"), "s\rq") == 0
+    expect read_file("mine.txt") == nape_line + back_line
   })
 }
