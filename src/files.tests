@@ -380,3 +380,102 @@ test "a lesson that opened with blank lines and Windows line ends still saves" {
     expect read_file("mine.txt") == nape_line + back_line
   })
 }
+
+// A plain model of a lesson's file. Each step is a cut of the nape, and is known by its length.
+data ModelFile { lengths: List<Int>, blank_lines: Size = 0 }
+
+fn ModelFile.text(self) -> Text {
+  steps = @lengths.map(length => {
+    "Nape, side view: lift 0°, line at {length / 10}.{length % 10} cm, tilt 0°\n"
+  })
+
+  steps.join("") + "\n".repeat(@blank_lines)
+}
+
+data ModelBoard {
+  process: HostProcess,
+  lengths: List<Int>,
+  held: Int,
+  last_read_or_written: ModelFile?,
+  is_saved: Bool = true,
+}
+
+fn open_model_board(file: ModelFile?) -> ModelBoard {
+  lengths = file?.lengths else []
+  ModelBoard {
+    process: open_board("--style none --lesson shared.txt"),
+    lengths,
+    held: lengths.last() else 100,
+    last_read_or_written: file,
+  }
+}
+
+fn ModelBoard.save(edit self, edit file: ModelFile?) {
+  @is_saved = file is none or file == @last_read_or_written
+  if not @is_saved { return }
+  file = ModelFile { lengths: @lengths }
+  @last_read_or_written = file
+}
+
+type Change = cut | undo | new_head
+
+fn ModelBoard.make(edit self, change: Change, edit file: ModelFile?) {
+  before = @lengths.size
+  match change {
+    :cut => {
+      @process.type_text("\x1b[D\r")
+      @held -= 5
+      @lengths.push(@held)
+    }
+    :undo => {
+      @process.type_text("uy")
+      @held = @lengths.pop() else @held
+    }
+    :new_head => {
+      @process.type_text("ny")
+      (@lengths, @held) = ([], 100)
+    }
+  }
+
+  if @lengths.size != before { @save(edit file) }
+  wait(100ms)
+}
+
+type Seat = first | second
+type Action = change(Seat, Change) | add_blank_line | empty | put_back | delete
+type Actions = List<Action> where it.size <= 12
+
+test "whatever two boards and an editor do, a board replaces only what it last read or wrote" (
+  has_file: Bool,
+  actions: Actions,
+) {
+  with_pixie(() => {
+    var file: ModelFile? = if has_file { ModelFile { lengths: [95], blank_lines: 1 } } else { none }
+    if file is some(first) { write_file("shared.txt", first.text()) }
+    var boards = Seat.all.map(_ => open_model_board(file)), before_edit = copy file
+    for action in actions + [:change(:first, :cut), :change(:second, :cut)] {
+      if action is :change(seat, change) {
+        boards[Int(seat)].make(change, edit file)
+      } else {
+        edited: ModelFile? = match action {
+          :add_blank_line => file.map(had => ModelFile { ..had, blank_lines: had.blank_lines + 1 })
+          :empty => ModelFile { lengths: [] }
+          :put_back => before_edit
+          else => none
+        }
+
+        before_edit = replace(edit file, edited)
+        if file is some(now) {
+          write_file("shared.txt", now.text())
+        } else {
+          remove_file("shared.txt")
+        }
+      }
+
+      expect read_file("shared.txt") == file?.text()
+      for board in boards {
+        expect (bottom_row(board.process) == "NOT SAVED: {changed_reason}") == not board.is_saved
+      }
+    }
+  })
+}
