@@ -26,6 +26,7 @@
 13. If two sections were even, a cut in one and its mirror image in the other leave them even, strand
     for strand.
 14. A suggestion changes neither my hair nor my steps until I press Enter.
+15. A save never replaces a change that something else made to the file before that save began.
 
 ## Other rules
 - An area is one of the eight sections, and it's overcut as soon as one strand is a millimeter short.
@@ -64,7 +65,10 @@
   exact, so `nape` and `6 cm` are rejected. Blank lines count in a line's number.
 - A mistake in the options is reported first, then one in the target's file, then the lesson's.
 - A save rewrites the whole file in the board's wording, without blank lines. It holds only steps,
-  and not the target. If something else changes the file meanwhile, the last save wins.
+  and not the target.
+- A file has been changed if its bytes aren't those that this board last read or wrote, even if
+  they're the same steps, or just what the board was about to write. A save that failed but did
+  replace the file counts as written. A pipe or a device isn't checked.
 - A save that failed is tried again at the next change of steps or at `q`, but not at
   Ctrl-C. "NOT SAVED" and the reason have the bottom row, on the card and the help too.
 - With no target, only mirror images are suggested, and `s` is listed even when there's none. The

@@ -55,6 +55,10 @@ them. A new head empties the file.
 If a save fails, "NOT SAVED" shows until one succeeds. `q` tries once more, and if that fails too,
 it prints your card, says why and exits with 1.
 
+A save also fails, and leaves the file alone, if an editor or another board has changed what's in
+it. Put it back as it was, or move it away, and the next save succeeds. A file that's been deleted is
+made again.
+
 ## Inventing a style, and handing it out
 1. Cut it with no target. Nothing is judged, only mirror images are suggested, and the third picture
    shows your hair from the other view.

@@ -268,16 +268,17 @@ test "however the program stops, the file holds one whole save" {
   })
 }
 
-test "two boards that save one lesson at the same time leave one whole save" {
+test "two boards that save one lesson at the same time leave one's steps, and the other says so" {
   with_pixie(() => {
     (first, second) = (open_board("--lesson mine.txt"), open_board("--lesson mine.txt"))
     simulate(only: [], () => {
       first.type_text("s\rs\rq")
       second.type_text(pixie_keys + "q")
-      expect first.wait_for_exit(1m) == 0 and second.wait_for_exit(1m) == 0
+      expect first.wait_for_exit(1m) is not none and second.wait_for_exit(1m) is not none
     })
 
-    expect read_file("mine.txt") == nape_line + back_line or read_file("mine.txt") == pixie_text
+    outcome = (first.exit_code(), second.exit_code(), read_file("mine.txt"))
+    expect outcome == (0, 1, nape_line + back_line) or outcome == (1, 0, pixie_text)
   })
 }
 
@@ -378,6 +379,52 @@ test "a lesson that opened with blank lines and Windows line ends still saves" {
     write_file("mine.txt", each("", "\u{feff}") + "\r\n{nape_line.trim()}\r\n\r\n")
     expect exit_code_after(open_board("--lesson mine.txt"), "s\rq") == 0
     expect read_file("mine.txt") == nape_line + back_line
+  })
+}
+
+test "a board's own save that failed partway isn't taken for someone else's change" {
+  with_pixie(() => {
+    board = open_board("--lesson mine.txt")
+    press(board, "s\r", "Nape ✓")
+
+    // The new file is synced and takes its place, and then its folder can't be synced.
+    set_disk_fault(:error_after(1))
+    press(board, "s\r", "NOT SAVED")
+    expect read_file("mine.txt") == nape_line + back_line
+
+    set_disk_fault(:ok)
+    expect exit_code_after(board, "s\rq") == 0
+    expect read_file("mine.txt") == nape_line + back_line + crown_line
+  })
+}
+
+test "someone else's change is kept even if it's what a failed save would have written" {
+  with_pixie(() => {
+    board = open_board("--lesson mine.txt")
+    set_disk_fault(:full)
+    press(board, "s\r", "NOT SAVED")
+    set_disk_fault(:ok)
+    write_file("mine.txt", nape_line)
+    press(board, "u", "NOT SAVED: {changed_reason}")
+    expect read_file("mine.txt") == nape_line
+  })
+}
+
+test "of two boards that make the same cut at the same time, only one has saved it" {
+  with_pixie(() => {
+    boards = [open_board("--lesson mine.txt"), open_board("--lesson mine.txt")]
+    simulate(only: [], () => {
+      for board in boards { board.type_text("s\rs\rq") }
+      expect boards.map(board => board.wait_for_exit(1m) else -1).sorted() == [0, 1]
+    })
+
+    expect read_file("mine.txt") == nape_line + back_line
+  })
+}
+
+test "a lesson can be thrown away, in /dev/null" {
+  with_pixie(() => {
+    expect exit_code_after(open_board("--lesson /dev/null"), "s\rs\rq") == 0
   })
 }
 

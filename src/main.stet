@@ -3,6 +3,7 @@
 // A board for practicing haircut diagrams, which fills the terminal. Quitting prints a card of the
 // steps.
 import cli
+import file_changes
 import io
 import screen_io { ScreenIo }
 import system
@@ -54,11 +55,18 @@ type BadFile { message: Text }
 // How long the program has to finish after a signal such as SIGTERM.
 const time_to_stop = 5s
 
-// The steps that the last save tried to write. They're kept outside the App, which is put back
-// after a panic in the view, so that the file is then put back too.
-type LastSave { steps: List<Cut> }
+// This is kept outside the App, which is put back after a panic in the view, so that the file is
+// then put back too.
+type LastSave {
+  // The steps that the last save tried to write.
+  steps: List<Cut>,
+  // What this board last read or wrote in the file.
+  contents: List<u8>?,
+  // What it began to write, until it knows whether that reached the file.
+  in_doubt: List<u8>? = none,
+}
 
-shared port Saves = LastSave { has_changed }
+shared port Saves = LastSave { has_changed, is_own, begin_write, settle }
 
 // This is true once for each change.
 fn LastSave.has_changed(edit self, steps: [Cut]) -> Bool {
@@ -67,10 +75,19 @@ fn LastSave.has_changed(edit self, steps: [Cut]) -> Bool {
   true
 }
 
+fn LastSave.is_own(self, found: [u8]) -> Bool { @contents == found }
+
+fn LastSave.begin_write(edit self, contents: [u8]) { @in_doubt = contents }
+
+// A write reached the file if that's what the file is then found to hold.
+fn LastSave.settle(edit self, found: [u8]?) {
+  if @in_doubt.take() is some(written) and found == written { @contents = written }
+}
+
 // Takes over the terminal, runs the view until it ends, and then puts the terminal back.
 fn run_on_screen(edit app: App, lesson_file: cli.File?) -> ui.Ending {
   (ending, received) = terminal.full_screen(time_to_stop, screen => {
-    with ScreenIo = screen.io(), Saves = LastSave { steps: app.work.steps } {
+    with ScreenIo = screen.io() {
       ui.run(edit app, ui.Options { uses_mouse: false }, (edit draft, edit provider) => {
         with ui.View = edit provider { view.show(edit draft) }
         if Saves.has_changed(draft.work.steps) { save(edit draft, lesson_file) }
@@ -86,12 +103,45 @@ fn run_on_screen(edit app: App, lesson_file: cli.File?) -> ui.Ending {
 // This replaces the file all at once, and finishes even if a signal is stopping the program.
 fn save(edit app: App, lesson_file: cli.File?) {
   file = lesson_file else return
-  as_cleanup(() => io.save(file.path(), lesson.text(app.work.steps))) catch e {
-    app.save_failure = e.unquoted()
+  as_cleanup(() => replace_own_file(file.path(), lesson.text(app.work.steps))) catch e {
+    app.save_failure = if e.reason is :changed {
+      "the file was changed by something else"
+    } else {
+      e.unquoted()
+    }
+
     return
   }
 
   app.save_failure = none
+}
+
+// Fails with `changed` if the file holds anything but what this board last read or wrote there.
+fn replace_own_file(path: Path, contents: [u8]) {
+  claim never uses files except [files.read, io.save, file_changes.Snapshot.replace_if_unchanged]
+
+  // A pipe or a device has no contents to lose, and reading one again could wait forever.
+  if io.stat(path)?.kind is some(:pipe | :char_device) { return io.save(path, contents) }
+
+  found = file_changes.snapshot(path)
+  Saves.settle(found.bytes)
+  if found.bytes is some(had) and not Saves.is_own(had) { fail io.error(path, :changed) }
+
+  Saves.begin_write(contents)
+  found.replace_if_unchanged(path, contents) catch e {
+    // A disk can fail after the file has been replaced. If it can't be read either, the next save
+    // finds out.
+    left = if e.reason is :changed {
+      none
+    } else {
+      file_changes.snapshot(path).bytes catch _ { fail e }
+    }
+
+    Saves.settle(left)
+    fail e
+  }
+
+  Saves.settle(contents)
 }
 
 fn print_card(lines: [Text]) -> u8 {
@@ -114,6 +164,18 @@ fn finish(edit app: App, lesson_file: cli.File?) -> u8 {
   io.report(1, "haircut: the lesson wasn't saved: {system.unquoted_line(reason)}")
 }
 
+fn run_board(edit app: App, lesson_file: cli.File?) -> u8 {
+  // The board stays on the terminal even if the card is going to a file or a printer.
+  ending = terminal.take_over_output(() => run_on_screen(edit app, lesson_file)) catch e {
+    return io.report(1, "haircut: can't use the terminal: {e}")
+  }
+
+  match ending {
+    :quit => finish(edit app, lesson_file)
+    :interrupted => 130  // as a shell reports Ctrl-C
+  }
+}
+
 fn parse_file(file: cli.File, contents: [u8]) -> Lesson {
   lesson.parse(contents) catch bad {
     fail BadFile { message: "{file.text()}, line {bad.number}: {bad.problem.reason}" }
@@ -132,39 +194,33 @@ fn first_aim(options: Options) -> Aim {
   :from_file(aim.title_of(file.setting().path_text()), taught)
 }
 
-fn lesson_so_far(options: Options) -> Lesson {
-  file = options.lesson else return Lesson.empty()
+// Also returns the bytes that it was read from, if there were any.
+fn lesson_so_far(options: Options) -> (Lesson, List<u8>?) {
+  file = options.lesson else return (Lesson.empty(), none)
   contents = io.read(file.path()) catch e {
-    if e.reason is :missing and not options.card { return Lesson.empty() }
+    if e.reason is :missing and not options.card { return (Lesson.empty(), none) }
     fail BadFile { message: e.unquoted() }
   }
 
-  parse_file(file, contents)
+  (parse_file(file, contents), contents)
 }
 
 pub fn main() -> u8 {
   // A file is only ever replaced whole, and not until both files have been accepted.
-  claim never uses files except [io.read, io.save]
-  claim before io.save(_, _, _) { first_aim returned _ and lesson_so_far returned _ }
+  claim never uses files except [files.read, replace_own_file]
+  claim before replace_own_file(_, _) { first_aim returned _ and lesson_so_far returned _ }
 
   options = cli.read<Options>("haircut") catch e { return cli.report(e) }
-  var app = App.new(first_aim(options), lesson_so_far(options), options.lesson?.text()) catch bad {
+  (chosen, (so_far, contents)) = (first_aim(options), lesson_so_far(options)) catch bad {
     return io.report(1, "haircut: {system.unquoted_line(bad.message)}")
   }
 
+  var app = App.new(chosen, so_far, options.lesson?.text())
   if options.card {
     if options.lesson is not none { return print_own_card(app) }
     target = app.target else panic("the options rule out a card for no target")
     return print_card(card.lines(app.aim.title(), target.goal, target))
   }
 
-  // The board stays on the terminal even if the card is going to a file or a printer.
-  ending = terminal.take_over_output(() => run_on_screen(edit app, options.lesson)) catch e {
-    return io.report(1, "haircut: can't use the terminal: {e}")
-  }
-
-  match ending {
-    :quit => finish(edit app, options.lesson)
-    :interrupted => 130  // as a shell reports Ctrl-C
-  }
+  with Saves = LastSave { steps: app.work.steps, contents } { run_board(edit app, options.lesson) }
 }

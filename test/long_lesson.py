@@ -1,7 +1,7 @@
 #!/usr/bin/env python3
 # Shaves the head half a centimeter at a time on a large terminal, with the card going to a file.
 # Then follows that card's words in a second run, which has to print the same card. So does the
-# lesson's file, which is then followed as a target.
+# lesson's file, which is then followed as a target. Last, it's opened from a named pipe.
 import fcntl
 import os
 import pty
@@ -24,7 +24,7 @@ def watch_screen(keyboard, is_drawn):
         pass
 
 
-def card_after(keys, rows, columns, *options):
+def card_after(keys, rows, columns, *options, exit_code=0):
     keyboard, terminal = pty.openpty()
     fcntl.ioctl(terminal, termios.TIOCSWINSZ, struct.pack("HHHH", rows, columns, 0, 0))
     is_drawn = threading.Event()
@@ -45,7 +45,7 @@ def card_after(keys, rows, columns, *options):
 
         with open(os.dup(keyboard), "w") as typing:
             typing.write(keys)
-        assert program.wait(50) == 0
+        assert program.wait(50) == exit_code
     finally:
         program.kill()
 
@@ -88,3 +88,9 @@ assert card_after("q", 24, 80, "--lesson", "shave.txt") == text, "reopening the 
 followed = card_after("s\r" * steps + "q", 24, 80, "--target", "shave.txt")
 assert followed.startswith("TEACHING CARD: shave, ") and followed.count(" matches\n") == 8
 assert "overcut" not in followed
+
+# A pipe can't be saved to, and the board says so without waiting to read it again.
+os.mkfifo("pipe")
+with subprocess.Popen(["timeout", "20", "cp", "shave.txt", "pipe"]):
+    piped = card_after("uyq", 24, 80, "--lesson", "pipe", exit_code=1)
+assert piped.count("STEP ") == steps - 1
