@@ -4,6 +4,8 @@ import server/scenarios {
   CommandResult, HostProcess, becomes_true, read_file, remove_file, run_command, set_disk_fault,
   start_command, wait, write_file,
 }
+import ./hairstyle { Hairstyle }
+import ./lesson
 import ./main
 import ./practice { edited_pixie_text, pixie, pixie_keys, pixie_text }
 import ./pupil
@@ -524,5 +526,63 @@ test "whatever two boards and an editor do, a board replaces only what it last r
         expect (bottom_row(board.process) == "NOT SAVED: {changed_reason}") == not board.is_saved
       }
     }
+  })
+}
+
+const undo_question = "Take this step out of the file?"
+
+// Writes the layered crop's eight steps to crop.txt, and opens that as the lesson.
+fn open_crop() -> HostProcess {
+  write_file("crop.txt", lesson.text(Hairstyle.crop.steps()))
+  open_board("--style crop --lesson crop.txt")
+}
+
+fn lines_in_crop() -> Int? { read_file("crop.txt")?.lines().size }
+
+test "u asks before it takes a saved step out of the file, and only until I say yes" {
+  with_pixie(() => {
+    board = open_crop()
+    saved = read_file("crop.txt")
+    press(board, "u".repeat(8), undo_question)
+    expect screen(board).contains("crop.txt") and read_file("crop.txt") == saved
+
+    press(board, "\x1b", "Every section matches")
+    expect becomes_true(1s, () => not screen(board).contains(undo_question))
+    expect screen(board).count("✓") == 8
+    press(board, "u", undo_question)
+    press(board, "y", "Fringe +11.6 cm")
+    expect screen(board).contains("Holding:   Fringe, side view: lift 135°, line at 4.5 cm")
+    expect lines_in_crop() == 7
+
+    press(board, "u", "Holding:   Right top")
+    expect lines_in_crop() == 6
+    expect exit_code_after(board, "q") == 0
+    press(open_board("--lesson crop.txt"), "u", undo_question)
+  })
+}
+
+test "u doesn't ask about my own cut, even after a new head" {
+  with_pixie(() => {
+    board = open_crop()
+    press(board, "\x1b[D\r", "Fringe is overcut by 0.5 cm.")
+    expect lines_in_crop() == 9
+    press(board, "u", "Fringe ✓")
+    expect lines_in_crop() == 8 and not screen(board).contains(undo_question)
+
+    press(board, "u", undo_question)
+    press(board, "nn", "Start again on a new head?")
+    expect lines_in_crop() == 8
+    press(board, "ys\r", "Nape ✓")
+    expect lines_in_crop() == 1
+    press(board, "u", "Nape +")
+    expect lines_in_crop() == 0 and not screen(board).contains(undo_question)
+  })
+}
+
+test "u never asks without a lesson, even if the target is a file" {
+  with_pixie(() => {
+    board = open_board("--target '{pixie_file}'")
+    press(board, "s\ruu", "There's no cut to undo.")
+    expect not board.terminal_output().contains("Take")
   })
 }
