@@ -26,6 +26,8 @@ pub type App {
   pub screen: Screen = :board,
   // The name of the file that keeps the steps, if there is one.
   pub readonly lesson_file: Text?,
+  // The steps that the lesson was opened with, until the trainee agrees to lose any of them.
+  pub readonly protected_steps: List<Cut>,
   // Why the last save failed. Only one that succeeds clears it.
   pub save_failure: Text? = none,
 }
@@ -36,6 +38,10 @@ pub type App {
   // The hair is judged against the style that's named.
   claim @target?.goal.steps == @aim.steps()
 
+  // No step that the lesson was opened with is removed until she says yes.
+  claim @work.steps.starts_with(@protected_steps)
+  claim every method except [start_over] { @protected_steps == old @protected_steps }
+
   // Lifting hair, dropping it or changing the target leaves the haircut as it is.
   claim every method except [snip, undo, start_over] {
     @work.hair == old @work.hair and @work.steps == old @work.steps
@@ -44,6 +50,7 @@ pub type App {
 // The board opens with the lesson's cuts made, and the last one held.
 pub fn App.new(aim: Aim, so_far: Lesson = Lesson.empty(), lesson_file: Text? = none) -> App {
   claim result.aim == aim and result.work == so_far.haircut
+  claim result.protected_steps == so_far.haircut.steps
 
   work = so_far.haircut
   App {
@@ -53,6 +60,7 @@ pub fn App.new(aim: Aim, so_far: Lesson = Lesson.empty(), lesson_file: Text? = n
     work,
     hold: work.steps.last() else first_hold,
     lesson_file,
+    protected_steps: work.steps,
   }
 }
 
@@ -142,6 +150,7 @@ pub fn App.start_over(edit self) {
   claim @work.hair == Hair.uncut() and @work.steps.is_empty() and @aim == old @aim
 
   @work = Haircut.new([])
+  @protected_steps = []
   @hold = first_hold
   @screen = :board
 }

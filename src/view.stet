@@ -47,6 +47,9 @@ const card_keys: List<(Text, Text)> = [
 
 // This runs again after every key, so the state changes only inside a handler.
 pub fn show(edit app: App) {
+  // Only a yes gives up the steps that a lesson was opened with.
+  claim before App.start_over(_) { last ui.is_pressed(:char('y')) returned true }
+
   ui.with_size((columns, rows) => {
     if columns < min_columns or rows < min_rows { too_small(app) } else { current_screen(edit app) }
   })
