@@ -27,6 +27,7 @@
     for strand.
 14. A suggestion changes neither my hair nor my steps until I press Enter.
 15. A save never replaces a change that something else made to the file before that save began.
+16. The board removes no step that a lesson was opened with until I answer `y`.
 
 ## Other rules
 - An area is one of the eight sections, and it's overcut as soon as one strand is a millimeter short.
@@ -57,6 +58,8 @@
 - The mirror image of my last step is suggested first, however that step came to be last. Other
   suggestions are the trainer's own steps, in the trainer's order.
 - Undo isn't a cut: it brings the hair back, and takes the step off the card.
+- After `y` to a new head, `u` has nothing left to ask about. At either question, Esc or `n` keeps
+  the steps, Ctrl-C quits, and other keys do nothing.
 - No card is printed after Ctrl-C, or if nothing was cut. So `--card` prints nothing for an empty
   lesson, and exits with 0.
 - Without `--lesson`, my steps are lost after Ctrl-C, a closed terminal, or a card that can't be

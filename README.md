@@ -49,8 +49,11 @@ would overcut. You get the trainer's next step then, or an empty row if there's 
 
 ## Keeping a lesson
 With `--lesson FILE`, your steps are saved whenever they change, so Ctrl-C loses nothing. The first
-cut creates the file. The next time, the board opens with those cuts made, and `u` goes back through
-them. A new head empties the file.
+cut creates the file. The next time, the board opens with those cuts made.
+
+Undo changes the file too: `u` takes the step out of it. To look back through a lesson, press `c`.
+Before `u` takes out a step that the lesson was opened with, it asks. After one `y`, it doesn't ask
+again until you reopen the lesson. A new head asks too, and empties the file.
 
 If a save fails, "NOT SAVED" shows until one succeeds. `q` tries once more, and if that fails too,
 it prints your card, says why and exits with 1.

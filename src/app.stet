@@ -11,7 +11,7 @@ import ./target { Target, Verdict }
 
 const first_hold = Cut { section: :nape, length: 100 }
 
-pub type Screen = board | confirming_new_head | card(List<Text>) | help
+pub type Screen = board | confirming_undo(Cut) | confirming_new_head | card(List<Text>) | help
 
 pub type App {
   pub readonly aim: Aim,
@@ -40,10 +40,10 @@ pub type App {
 
   // No step that the lesson was opened with is removed until she says yes.
   claim @work.steps.starts_with(@protected_steps)
-  claim every method except [start_over] { @protected_steps == old @protected_steps }
+  claim every method except [confirm_undo, start_over] { @protected_steps == old @protected_steps }
 
   // Lifting hair, dropping it or changing the target leaves the haircut as it is.
-  claim every method except [snip, undo, start_over] {
+  claim every method except [snip, undo, confirm_undo, start_over] {
     @work.hair == old @work.hair and @work.steps == old @work.steps
   }
 
@@ -137,13 +137,30 @@ table why_nothing_was_cut(refusal: Refusal?) -> Str {
 
 // The cut that's taken back is held again, so that it can be corrected.
 pub fn App.undo(edit self) {
-  claim @work.steps == (old @work.steps)[..max(old @work.steps.size - 1, 0)]
+  // It asks about a protected step, and never about one that she has made since.
+  claim if (old @work.steps).last() is some(last) and old @work.steps == @protected_steps {
+    @screen == :confirming_undo(last) and @work.steps == old @work.steps
+  } else {
+    @screen == old @screen and @work.steps == (old @work.steps)[..max(old @work.steps.size - 1, 0)]
+  }
 
-  if @work.undo() is some(step) {
+  if @work.steps.size == @protected_steps.size and @work.steps.last() is some(last) {
+    @screen = :confirming_undo(last)
+  } else if @work.undo() is some(step) {
     @hold = in_sight(step)
   } else {
     @notice = "There's no cut to undo."
   }
+}
+
+// One yes covers all of the lesson's steps.
+pub fn App.confirm_undo(edit self) {
+  claim @work.steps == (old @work.steps)[..max(old @work.steps.size - 1, 0)]
+  claim @protected_steps.is_empty()
+
+  @protected_steps = []
+  @screen = :board
+  @undo()
 }
 
 pub fn App.start_over(edit self) {

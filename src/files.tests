@@ -100,7 +100,7 @@ test "a lesson opens with its cuts made and the last one held, and u goes back t
     lines = pixie_text.lines()
     press(board, "", "Holding:   {lines[2]}")
     press(board, "", "Nape +1.2 cm")
-    press(board, "uu", "Holding:   {lines[1]}")
+    press(board, "uyu", "Holding:   {lines[1]}")
     press(board, "u", "Holding:   {lines[0]}")
     press(board, "u", "There's no cut to undo.")
   })
@@ -161,7 +161,7 @@ test "a lesson goes on after Ctrl-C, and its file follows an undo and a new head
       expect screen(board).contains(shown)
     }
 
-    press(board, "u", "Back +5.8 cm")
+    press(board, "uy", "Back +5.8 cm")
     expect read_file("mine.txt") == nape_line
     press(board, "n", "The file will be emptied: mine.txt")
     expect read_file("mine.txt") == nape_line
@@ -183,7 +183,7 @@ test "a file can be both the lesson and the target, which keeps what's undone" {
   with_pixie(() => {
     write_file(pixie_file, edited_pixie_text)
     board = open_board("--lesson '{pixie_file}' --target '{pixie_file}'")
-    press(board, each("u", "utttttt"), "Left side +17.6 cm")
+    press(board, each("uy", "uytttttt"), "Left side +17.6 cm")
     lines = pixie_text.lines()
     expect screen(board).contains("Suggested: {lines[2]}")
     expect read_file(pixie_file) == "{lines[0]}\n{lines[1]}\n"
@@ -230,7 +230,7 @@ test "a failed save is made good by the next one" {
     press(board, "s\r", "NOT SAVED")
     expect read_file("mine.txt") == nape_line
     set_disk_fault(:error)
-    press(board, "uu", "Nape +5.8 cm")
+    press(board, "uuy", "Nape +5.8 cm")
     expect screen(board).contains("NOT SAVED")
 
     set_disk_fault(:ok)
@@ -256,7 +256,7 @@ test "however the program stops, the file holds one whole save" {
     write_file("mine.txt", nape_line)
     board = open_board("--lesson mine.txt")
     exit_code = simulate(() => {
-      board.type_text("s\ruuq")
+      board.type_text("s\ruuyq")
       board.wait_for_exit(1h)
     })
 
@@ -572,7 +572,7 @@ test "u doesn't ask about my own cut, even after a new head" {
     press(board, "u", undo_question)
     press(board, "nn", "Start again on a new head?")
     expect lines_in_crop() == 8
-    press(board, "ys\r", "Nape ✓")
+    press(board, "ys\r", "Suggested: Back")
     expect lines_in_crop() == 1
     press(board, "u", "Nape +")
     expect lines_in_crop() == 0 and not screen(board).contains(undo_question)

@@ -48,6 +48,7 @@ const card_keys: List<(Text, Text)> = [
 // This runs again after every key, so the state changes only inside a handler.
 pub fn show(edit app: App) {
   // Only a yes gives up the steps that a lesson was opened with.
+  claim before App.confirm_undo(_) { last ui.is_pressed(:char('y')) returned true }
   claim before App.start_over(_) { last ui.is_pressed(:char('y')) returned true }
 
   ui.with_size((columns, rows) => {
@@ -67,6 +68,10 @@ fn too_small(app: App) {
 fn current_screen(edit app: App) {
   match app.screen {
     :board => board(edit app)
+    :confirming_undo(step) => {
+      board(edit app)
+      undo_dialog(edit app, step)
+    }
     :confirming_new_head => {
       board(edit app)
       new_head_dialog(edit app)
@@ -133,6 +138,17 @@ fn board(edit app: App) {
   key_line(hold_keys)
   key_line(other_keys)
   handle_keys(edit app)
+}
+
+fn undo_dialog(edit app: App, step: Cut) {
+  ui.dialog("undo", "Take this step out of the file?", () => {
+    ui.text(words.summary(step))
+    if app.lesson_file is some(name) { ui.text("The file will be changed: {name}") }
+    if ui.is_pressed(:char('y'), help: "take it out") { app.confirm_undo() }
+    if ui.is_pressed(:escape, help: "keep it") or ui.is_pressed(:char('n')) { app.screen = :board }
+
+    ui.key_help()
+  })
 }
 
 fn new_head_dialog(edit app: App) {

@@ -672,3 +672,20 @@ test "with no target, the row is empty and s does nothing unless a mirror image 
   expect app.work.steps.size == steps and suggested_row(screen) == ""
   expect typed(keys + "s", :no_target).1 == screen
 }
+
+test "the question before an undo shows its step and file, and takes keys as a new head's does" {
+  var app = App.new(:no_target, lesson.parse(pixie_text), "mine.txt")
+  var session = ui.Session.new((80, 24))
+  session.send_keys("1")
+  before = render(edit session, edit app)
+  session.send_keys("u")
+  asked = render(edit session, edit app)
+  for shown in ["Take this step out of the file?", "Left side, back view: lift 90°", "mine.txt"] {
+    expect asked.contains(shown) and not before.contains(shown)
+  }
+
+  session.send_keys("\ruYqcst?2 {up}{page_down}")
+  expect render(edit session, edit app) == asked and not session.has_quit()
+  session.send_keys(each("n", "\x1b"))
+  expect render(edit session, edit app) == before and app.work.steps == pixie
+}
