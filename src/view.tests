@@ -23,6 +23,7 @@ const unseen_warning = "This lift can't be seen from here. Press v to turn the h
 const unseen_notice = "Not cut: turn the head to see the lift."
 const steep_warning = "This line is too steep to cut at this length. Tilt it less."
 const steep_notice = "Not cut: the line is too steep."
+const missed_warning = "The line misses some hair that grows beyond it."
 
 // Crown in the side view, hanging, with the line at 16.0 cm and tilted -75°.
 const steep_hold: Text = "3{page_down.repeat(2)}{".".repeat(15)}"
@@ -688,4 +689,35 @@ test "the question before an undo shows its step and file, and takes keys as a n
   expect render(edit session, edit app) == asked and not session.has_quit()
   session.send_keys(each("n", "\x1b"))
   expect render(edit session, edit app) == before and app.work.steps == pixie
+}
+
+const missed_row = Cut { section: :fringe, length: 30 }
+
+test "the board warns of a line that misses a row, and still makes the cut" {
+  (cut, is_warned) = each(
+    (missed_row, true),
+    (Cut { ..missed_row, length: 35 }, true),
+    (Cut { ..missed_row, length: 40 }, false),
+    (Cut { ..missed_row, lift: 90 }, false),
+    (Cut { section: :nape, view: :back, length: 15 }, true),
+    (Cut { section: :nape, view: :back, length: 20 }, false),
+  )
+  expect typed(keys_to_hold(cut), :no_target).1.contains(missed_warning) == is_warned
+  expect typed(keys_to_hold(cut) + "\r", :no_target).0.work.steps == [cut]
+}
+
+test "the card has the whole warning directly below the step's tilt" {
+  rows = typed(keys_to_hold(missed_row) + "\rc", :no_target).1.lines().map(row => "{row}")
+  tilt = rows.find_where(row => row.contains("square to the hair.")) else panic("there's no tilt")
+  expect rows[tilt + 1].contains(missed_warning)
+}
+
+test "an overcut comes before a missed row on the board, and after it on the card" {
+  screen = screen_after(keys_to_hold(missed_row))
+  expect screen.contains("Careful: this cut would leave hair 6.5 cm shorter than the target.")
+  expect not screen.contains(missed_warning)
+
+  card = app_after(keys_to_hold(missed_row) + "\r").card().join("\n")
+  (_, some(below)) = card.cut_text(missed_warning) else panic("the card doesn't warn")
+  expect below.contains("× Don't copy this: it overcuts by 6.5 cm.")
 }
