@@ -1,6 +1,7 @@
 import ./drawing { glyphs }
 import ./hairstyle { Hairstyle }
 import ./head { roots }
+import ./plane
 import ./practice { FewCuts, attempt, view_of_lift }
 import ./pupil
 
@@ -90,6 +91,10 @@ fn expect_true_card(steps: [Cut], target: Target) {
     warnings = card[top..top + step_rows].filter(line => line.contains("Don't copy"))
     expect warnings.size == if shortfall > 0 { 1 } else { 0 }
     expect warnings.all(line => line.ends_with("by {words.centimeters(shortfall)}."))
+
+    // It's also marked, below its tilt, if it would leave her with a strand that wasn't cut at all.
+    expect card[top + 6].ends_with("The line misses some hair that grows beyond it.")
+      == plane.leaves_hair_beyond(step)
   }
 
   top = row_with(card, "From the back")

@@ -2,6 +2,7 @@ import vectors { vec3 }
 import ./hair { Hair }
 import ./haircut { Haircut }
 import ./head { roots }
+import ./plane { blade, is_too_steep }
 
 fn held_roots(cut: Cut) -> List<Root> { roots.filter(root => root.section == cut.section) }
 
@@ -69,40 +70,6 @@ test "any cut ends a strand within half a millimeter of the line" (cut: Cut) {
     offset = cut.camera().project(cut_end(cut, root)) - line.through
     expect line.direction.cross(offset).abs() < 0.501
   }
-}
-
-// The line cuts at every depth, so it's a plane. This works that out in three dimensions from the
-// rules in NOTES.md, without the cameras or `Cut.line`.
-data Blade { through: Point, normal: Point }
-
-fn blade(cut: Cut) -> Blade? {
-  rightward: Point = match (cut.view, cut.section) {
-    (:back, _) => vec3(0.0, -1.0, 0.0)
-    (:side, :right_side | :right_top) => vec3(1.0, 0.0, 0.0)
-    (:side, _) => vec3(-1.0, 0.0, 0.0)
-  }
-
-  // Lifted hair is cut only in the view that shows the lift.
-  is_front_or_back = cut.section is :nape | :back | :crown | :fringe
-  if 0 < cut.lift < 180 and is_front_or_back == (cut.view is :back) { return none }
-
-  pull = drape.pull(cut.section, cut.lift)
-  angle = pull.z.atan2(pull.dot(rightward)) + F64(cut.tilt).to_radians()
-  Blade {
-    through: Path.new(cut.section.guide(), pull).at(F64(cut.length)),
-    normal: rightward * angle.cos() + vec3(0.0, 0.0, angle.sin()),
-  }
-}
-
-fn Blade.is_beyond(self, point: Point) -> Bool { @normal.dot(point - @through) >= 0.0 }
-
-// Whether a blade misses the stated length of the guide. A strand bends only one way, so it can't
-// cross a plane more than twice, and three points settle where it first does.
-fn is_too_steep(cut: Cut, plane: Blade) -> Bool {
-  path = Path.new(cut.section.guide(), drape.pull(cut.section, cut.lift))
-  before = plane.is_beyond(path.at(max(F64(cut.length) - 0.5, 0.0)))
-  after = plane.is_beyond(path.at(F64(cut.length) + 0.5))
-  before != plane.is_beyond(cut.section.guide()) or before == after
 }
 
 // Walks down each held strand of a new head. None may be left on both sides of the blade, and none

@@ -7,6 +7,7 @@ import ./haircut { Haircut }
 import ./hairstyle { Hairstyle }
 import ./head { roots }
 import ./lesson
+import ./plane
 import ./practice { pixie, pixie_keys, pixie_text }
 import ./pupil
 import ./sketch { Ink }
@@ -334,6 +335,7 @@ fn expect_words(frame: tui.Frame, app: App) {
   (least, _) = error_range(app.work.hair.after(app.hold), app.aim, section)
   expect screen.contains("Cut no more here.") == overcut.has(section)
   expect screen.contains("Careful") == (least < 0 and not overcut.has(section))
+  expect screen.contains(missed_warning) == (least >= 0 and plane.leaves_hair_beyond(app.hold))
   if least < 0 and not overcut.has(section) {
     expect screen.contains("leave hair {in_centimeters(-least)} shorter")
   }
@@ -523,6 +525,7 @@ test "with no target, nothing is judged, and only mirror images are suggested, a
 
     expected = expected_mirror(app).map(image => "Suggested: {described(image)} (mirror)") else ""
     expect suggested_row(frame.text()) == expected and frame.text().contains("s suggested cut")
+    expect frame.text().contains(missed_warning) == plane.leaves_hair_beyond(app.hold)
 
     // That row is all that's green.
     runs = frame.runs().flat_map(row => row.filter(run => not run.text.is_blank()))
@@ -704,6 +707,19 @@ test "the board warns of a line that misses a row, and still makes the cut" {
   )
   expect typed(keys_to_hold(cut), :no_target).1.contains(missed_warning) == is_warned
   expect typed(keys_to_hold(cut) + "\r", :no_target).0.work.steps == [cut]
+}
+
+test "any hold is warned of just if it misses hair, however short the hair is now" (
+  cut: Cut,
+  is_made: Bool,
+) {
+  (app, screen) = typed(keys_to_hold(cut) + if is_made { "\r" } else { "" }, :no_target)
+  expect screen.contains(missed_warning) == plane.leaves_hair_beyond(app.hold)
+}
+
+test "the board is true after any move from a line that misses a row" {
+  short_fringe = Aim.from_file("Short", lesson.parse(lesson.text([missed_row])))
+  expect_true_boards(short_fringe, (80, 24), ["s", each(Move.all).keys])
 }
 
 test "the card has the whole warning directly below the step's tilt" {
