@@ -38,7 +38,7 @@
 - A held section is combed in one direction, away from its own side of the head.
 - The line has no ends, and cuts the held section at every depth. A strand is cut where it first
   crosses the line, to the nearest millimeter, even on the scalp. One that grows beyond the line is
-  missed.
+  still cut if it curves across it, and otherwise it's missed.
 - The line's place is measured along one strand near the middle of the section, from 0.5 to 32 cm.
   It tilts up to 75° either way.
 - The side view shows the right side while a section on the right is held, and otherwise the left.
@@ -49,7 +49,8 @@
 - Choosing another section keeps the lift and the line. Changing the target keeps the hair.
 - The board warns of a cut that would overcut, but allows it. The card marks that step.
 - There's one warning at a time: "Cut no more here" first, then the unseen lift, then the steep line,
-  then "Careful". Enter's notice gives the reason for a refusal even in an overcut section.
+  then "Careful", then "The line misses some hair". Enter's notice gives the reason for a refusal
+  even in an overcut section.
 - The keys reach every hold, and the board never turns the head or moves the line to avoid a refusal.
   No picture shows hair coming off for a refused cut.
 - A notice that a key did nothing shows below any warning, until the next key.

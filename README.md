@@ -105,6 +105,12 @@ describe wrongly. It warns you, and Enter leaves your hair, your card and your h
   sooner, where it lies on the scalp, or only graze it. That's refused however long the hair is now.
   The line is still drawn, so tilt it less.
 
+## A line that misses hair
+A line that's close to the scalp can leave some of the section's roots on its far side, across it
+from the measured strand's. If one of those strands would be left uncut on a new head, the board
+says "The line misses some hair that grows beyond it.", unless it has another warning. The cut is
+allowed, in files too, and its step on the card has the same sentence.
+
 ## What's proved
 **Cutting**
 - A cut never lengthens a strand, and changes none outside the held section.

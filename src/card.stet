@@ -3,7 +3,7 @@
 import extra/tui { Frame }
 import ./cut { Camera, Cut }
 import ./diagram
-import ./hair { Hair }
+import ./hair { Hair, misses_hair }
 import ./haircut { Haircut }
 import ./head { Section }
 import ./target { Target }
@@ -52,6 +52,7 @@ fn instructions(number: Int, step: Cut, target: Target?) -> List<Text> {
   ]
 
   // Someone else may follow this card, so it mustn't pass on a mistake unmarked.
+  if misses_hair(step) { told.push(words.missed_hair) }
   if target?.judge(Hair.uncut().after(step), step.section) is some(:overcut(by)) {
     told.extend(["", "× Don't copy this: it overcuts by {words.centimeters(by)}."])
   }

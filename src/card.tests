@@ -55,6 +55,7 @@ test "a trainer's card fits the page, and has no mistakes" {
   steps = each(Hairstyle.all).steps()
   card = lines("Style", Haircut.new(steps), Target.new(steps))
   expect card.all(line => line.char_count() <= 78 and not line.contains("×"))
+  expect not card.any(line => line.contains("misses"))
   expect card.count(line => line.contains("STEP")) == steps.size
   expect card.last_items(8).all(line => line.ends_with("matches"))
 }

@@ -120,6 +120,13 @@ pub fn Cut.line(self) -> Line? {
 
 fn Line.is_on_left(self, spot: Spot) -> Bool { @direction.cross(spot - @through) > 0.0 }
 
+// Whether a strand's root is across the line from the guide's.
+pub fn Cut.grows_beyond_line(self, root: Root) -> Bool {
+  line = @line() else return false
+  camera = @camera()
+  line.is_on_left(camera.project(root.at)) != line.is_on_left(camera.project(@section.guide()))
+}
+
 // Whether a held strand is on the other side of the line from its root, half a millimeter past this
 // length.
 spec fn Cut.is_across(self, root: Root, length: Int) -> Bool {

@@ -56,6 +56,28 @@ pub fn Hair.after(self, cut: Cut) -> Hair {
   Hair { lengths }
 }
 
+// Whether a cut leaves a strand of a new head whole because it grows beyond the line. One that
+// curves back across the line is cut there.
+pub fn misses_hair(cut: Cut) -> Bool {
+  claim if Hair.uncut().after(cut) returns left {
+    result
+      == (cut.refusal() is none and any strand, root in roots {
+        root.section == cut.section
+          and cut.grows_beyond_line(root)
+          and left.lengths[strand] == uncut_lengths[strand]
+      })
+  }
+
+  for strand, root in roots {
+    if root.section != cut.section or not cut.grows_beyond_line(root) { continue }
+    if (cut.crossing(root) else max_length) >= uncut_lengths[strand] {
+      return cut.refusal() is none
+    }
+  }
+
+  false
+}
+
 fn uncut_length(root: Root) -> Length {
   hem = if root.section is :fringe { uncut_fringe_hem } else { uncut_hem }
   path = Path.hanging(root.at)

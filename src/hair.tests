@@ -1,4 +1,6 @@
+import ./cut { View }
 import ./head { Section }
+import ./plane
 
 // The height at which each strand of a section ends when it hangs.
 fn hanging_ends(hair: Hair, section: Section) -> List<F64> {
@@ -44,4 +46,24 @@ test "the order of two cuts doesn't matter, and repeating one does nothing" (
   both = Hair.uncut().after(first).after(second)
   expect both == Hair.uncut().after(second).after(first)
   expect both.after(first) == both
+}
+
+test "just the right holds miss hair, of all that the keys can reach" {
+  (section, view, lift) = (each(Section.all), each(View.all), 15 * each(0..=12))
+  for length in 5..=320 by 5 {
+    for tilt in -75..=75 by 5 {
+      cut = Cut { section, view, lift, length, tilt }
+      expect misses_hair(cut) == plane.leaves_hair_beyond(cut)
+    }
+  }
+}
+
+test "a strand that grows beyond the line is cut if it curves across it" {
+  cut = Cut { section: :crown, length: 20, tilt: -30 }
+  after = Hair.uncut().after(cut)
+  expect any strand, root in roots {
+    root.section is :crown
+      and cut.grows_beyond_line(root)
+      and after.lengths[strand] < uncut_lengths[strand]
+  }
 }

@@ -44,11 +44,14 @@ pub fn leaves_hair_beyond(cut: Cut) -> Bool {
   plane = blade(cut) else return false
   if is_too_steep(cut, plane) { return false }
   guide_side = plane.is_beyond(cut.section.guide())
-  (before, after) = (Hair.uncut(), Hair.uncut().after(cut))
+  var beyond = List<Size>()
   for strand, root in roots {
-    if root.section != cut.section or plane.is_beyond(root.at) == guide_side { continue }
-    if after.lengths[strand] == before.lengths[strand] { return true }
+    if root.section == cut.section and plane.is_beyond(root.at) != guide_side {
+      beyond.push(strand)
+    }
   }
 
-  false
+  if beyond.is_empty() { return false }
+  (before, after) = (Hair.uncut(), Hair.uncut().after(cut))
+  beyond.any(strand => after.lengths[strand] == before.lengths[strand])
 }

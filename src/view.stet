@@ -4,6 +4,7 @@ import extra/tui { Run, Style }
 import ./app { App }
 import ./cut { Cut, Refusal }
 import ./diagram
+import ./hair { misses_hair }
 import ./head { Section }
 import ./legend { Entry, verdict_style }
 import ./target { Verdict }
@@ -243,7 +244,7 @@ fn warning(app: App) -> Text {
     return "Careful: this cut would leave hair {words.centimeters(by)} shorter than the target."
   }
 
-  ""
+  if misses_hair(app.hold) { words.missed_hair } else { "" }
 }
 
 table refusal_warning(reason: Refusal) -> Str {

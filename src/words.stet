@@ -2,6 +2,9 @@
 import ./cut { Cut, Tilt }
 import ./target { Verdict }
 
+// This fits beside a step's diagram on the card.
+pub const missed_hair = "The line misses some hair that grows beyond it."
+
 pub fn centimeters(millimeters: Size) -> Text { "{millimeters / 10}.{millimeters % 10} cm" }
 
 pub fn tilt(degrees: Tilt) -> Text {
