@@ -600,3 +600,23 @@ test "a file's step may miss a row, and its board and its card say so" {
     expect not card.stdout.contains("Don't copy this")
   })
 }
+
+test "Ctrl-C prints the card of a lesson that can't be saved, and says why" {
+  with_pixie(() => {
+    board = open_board("--lesson later/m.txt")
+    expect exit_code_after(board, "s\r{ctrl_c}") == 130
+    expect board.stdout().starts_with("TEACHING CARD: Blunt bob, 1 step\n")
+    expect board.terminal_output()
+      .contains("haircut: the lesson wasn't saved: later/m.txt: no such file or folder")
+  })
+}
+
+test "Ctrl-C tries a failed save once more, and prints nothing if that works" {
+  with_pixie(() => {
+    board = open_board("--lesson later/m.txt")
+    press(board, "s\r", "NOT SAVED")
+    write_file("later/other.txt", "")
+    expect exit_code_after(board, ctrl_c) == 130 and read_file("later/m.txt") == nape_line
+    expect board.stdout() == "" and not board.terminal_output().contains("haircut:")
+  })
+}
