@@ -490,13 +490,37 @@ fn ModelBoard.make(edit self, change: Change, edit file: ModelFile?) {
   wait(100ms)
 }
 
+// A screen, and the keys that leave the program from it.
+table Exit           | keys: Text | is_ctrl_c: Bool {
+  q_on_board         | "q"        | false
+  q_on_card          | "cq"       | false
+  ctrl_c_on_board    | "\x03"     | true
+  ctrl_c_on_card     | "c\x03"    | true
+  ctrl_c_on_help     | "?\x03"    | true
+  ctrl_c_at_question | "n\x03"    | true
+}
+
+// Either her steps end up saved, or she's told why not and has their card.
+fn ModelBoard.leave(edit self, exit: Exit, edit file: ModelFile?) {
+  if not @is_saved { @save(edit file) }
+  exit_code = if exit.is_ctrl_c { 130 } else if @is_saved { 0 } else { 1 }
+  expect exit_code_after(@process, exit.keys) == exit_code
+  expect read_file("shared.txt") == file?.text()
+
+  told = @process.terminal_output().contains("haircut: the lesson wasn't saved: {changed_reason}")
+  expect told == not @is_saved
+  printed = pupil.cuts_on(@process.stdout()).map(step => Int(step.length))
+  expect printed == if exit.is_ctrl_c and @is_saved { [] } else { @lengths }
+}
+
 type Seat = first | second
-type Action = change(Seat, Change) | add_blank_line | empty | put_back | delete
+type Action = change(Seat, Change) | reopen(Seat, Exit) | add_blank_line | empty | put_back | delete
 type Actions = List<Action> where it.size <= 12
 
-test "whatever two boards and an editor do, a board replaces only what it last read or wrote" (
+test "whatever two boards and an editor do, no work is overwritten, or lost without a word" (
   has_file: Bool,
   actions: Actions,
+  exit: Exit,
 ) {
   with_pixie(() => {
     var file: ModelFile? = if has_file { ModelFile { lengths: [95], blank_lines: 1 } } else { none }
@@ -505,6 +529,9 @@ test "whatever two boards and an editor do, a board replaces only what it last r
     for action in actions + [:change(:first, :cut), :change(:second, :cut)] {
       if action is :change(seat, change) {
         boards[Int(seat)].make(change, edit file)
+      } else if action is :reopen(seat, by) {
+        boards[Int(seat)].leave(by, edit file)
+        boards[Int(seat)] = open_model_board(file)
       } else {
         edited: ModelFile? = match action {
           :add_blank_line => file.map(had => ModelFile { ..had, blank_lines: had.blank_lines + 1 })
@@ -526,6 +553,8 @@ test "whatever two boards and an editor do, a board replaces only what it last r
         expect (bottom_row(board.process) == "NOT SAVED: {changed_reason}") == not board.is_saved
       }
     }
+
+    for edit board in boards { board.leave(exit, edit file) }
   })
 }
 
