@@ -28,6 +28,8 @@
 14. A suggestion changes neither my hair nor my steps until I press Enter.
 15. A save never replaces a change that something else made to the file before that save began.
 16. The board removes no step that a lesson was opened with until I answer `y`.
+17. When `q` or Ctrl-C leaves my lesson unsaved, I'm told why, and get the card of any steps that I
+    have.
 
 ## Other rules
 - An area is one of the eight sections, and it's overcut as soon as one strand is a millimeter short.
@@ -61,8 +63,8 @@
 - Undo isn't a cut: it brings the hair back, and takes the step off the card.
 - After `y` to a new head, `u` has nothing left to ask about. At either question, Esc or `n` keeps
   the steps, Ctrl-C quits, and other keys do nothing.
-- No card is printed after Ctrl-C, or if nothing was cut. So `--card` prints nothing for an empty
-  lesson, and exits with 0.
+- No card is printed if nothing was cut, or after Ctrl-C unless my lesson is unsaved. So `--card`
+  prints nothing for an empty lesson, and exits with 0.
 - Without `--lesson`, my steps are lost after Ctrl-C, a closed terminal, or a card that can't be
   written.
 - A file is UTF-8, and may have a byte-order mark and spaces around a step. Otherwise the wording is
@@ -73,8 +75,9 @@
 - A file has been changed if its bytes aren't those that this board last read or wrote, even if
   they're the same steps, or just what the board was about to write. A save that failed but did
   replace the file counts as written. A pipe or a device isn't checked.
-- A save that failed is tried again at the next change of steps or at `q`, but not at
-  Ctrl-C. "NOT SAVED" and the reason have the bottom row, on the card and the help too.
+- A save that failed is tried again at the next change of steps, or at `q` or Ctrl-C. After a signal
+  or a closed terminal it isn't, and nothing is printed. "NOT SAVED" and the reason have the bottom
+  row, on the card and the help too.
 - With no target, only mirror images are suggested, and `s` is listed even when there's none. The
   third picture doesn't show the held cut.
 - Partings run midway between the roots of two sections, on the near half of the head. The hairline

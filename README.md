@@ -48,15 +48,15 @@ It isn't suggested if it would take nothing off, if that section has a ✓ or is
 would overcut. You get the trainer's next step then, or an empty row if there's no target.
 
 ## Keeping a lesson
-With `--lesson FILE`, your steps are saved whenever they change, so Ctrl-C loses nothing. The first
-cut creates the file. The next time, the board opens with those cuts made.
+With `--lesson FILE`, your steps are saved whenever they change. The first cut creates the file. The
+next time, the board opens with those cuts made.
 
 Undo changes the file too: `u` takes the step out of it. To look back through a lesson, press `c`.
 Before `u` takes out a step that the lesson was opened with, it asks. After one `y`, it doesn't ask
 again until you reopen the lesson. A new head asks too, and empties the file.
 
-If a save fails, "NOT SAVED" shows until one succeeds. `q` tries once more, and if that fails too,
-it prints your card, says why and exits with 1.
+If a save fails, "NOT SAVED" shows until one succeeds. `q` or Ctrl-C tries once more. If that fails
+too, it prints your card and says why, and `q` exits with 1. Ctrl-C always exits with 130.
 
 A save also fails, and leaves the file alone, if an editor or another board has changed what's in
 it. Put it back as it was, or move it away, and the next save succeeds. A file that's been deleted is

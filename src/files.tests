@@ -649,3 +649,24 @@ test "Ctrl-C tries a failed save once more, and prints nothing if that works" {
     expect board.stdout() == "" and not board.terminal_output().contains("haircut:")
   })
 }
+
+test "Ctrl-C reports an unsaved lesson at the question before an undo, or in a small terminal" {
+  with_pixie(() => {
+    board = open_board("--lesson '{pixie_file}'")
+    write_file(pixie_file, edited_pixie_text)
+    press(board, "4\ruu", undo_question)
+    board.resize(each(80, 79), 24)
+    expect exit_code_after(board, ctrl_c) == 130 and pupil.cuts_on(board.stdout()) == pixie
+    expect board.terminal_output().contains("haircut: the lesson wasn't saved: {changed_reason}")
+  })
+}
+
+test "a signal leaves an unsaved lesson as it is, and prints nothing" {
+  with_pixie(() => {
+    board = unsaved_board()
+    write_file("later/other.txt", "")
+    board.signal(each(:term, :hup))
+    expect board.wait_for_exit(10s) is not none and read_file("later/mine.txt") is none
+    expect board.stdout() == ""
+  })
+}

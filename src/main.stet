@@ -84,8 +84,10 @@ fn LastSave.settle(edit self, found: [u8]?) {
   if @in_doubt.take() is some(written) and found == written { @contents = written }
 }
 
+type Ending = quit | ctrl_c | signal
+
 // Takes over the terminal, runs the view until it ends, and then puts the terminal back.
-fn run_on_screen(edit app: App, lesson_file: cli.File?) -> ui.Ending {
+fn run_on_screen(edit app: App, lesson_file: cli.File?) -> Ending {
   (ending, received) = terminal.full_screen(time_to_stop, screen => {
     with ScreenIo = screen.io() {
       ui.run(edit app, ui.Options { uses_mouse: false }, (edit draft, edit provider) => {
@@ -97,7 +99,7 @@ fn run_on_screen(edit app: App, lesson_file: cli.File?) -> ui.Ending {
 
   // If a signal stopped the program, it exits by that signal once main has returned.
   if received is some(signal) { Signals.exit_with_signal(signal) }
-  ending
+  if ending is :quit { :quit } else if received is none { :ctrl_c } else { :signal }
 }
 
 // This replaces the file all at once, and finishes even if a signal is stopping the program.
@@ -156,12 +158,14 @@ fn print_own_card(app: App) -> u8 {
   if app.work.steps.is_empty() { 0 } else { print_card(app.card()) }
 }
 
-// The card is printed even if the lesson can't be saved, since it's then the only record.
-fn finish(edit app: App, lesson_file: cli.File?) -> u8 {
+// Tries a failed save once more. If that fails too, this prints the card, which is then the only
+// record, says why, and returns false.
+fn save_or_report(edit app: App, lesson_file: cli.File?) -> Bool {
   if app.save_failure is not none { save(edit app, lesson_file) }
-  exit_code = print_own_card(app)
-  reason = app.save_failure else return exit_code
-  io.report(1, "haircut: the lesson wasn't saved: {system.unquoted_line(reason)}")
+  reason = app.save_failure else return true
+  _ = print_own_card(app)
+  Log.line("haircut: the lesson wasn't saved: {system.unquoted_line(reason)}")
+  false
 }
 
 fn run_board(edit app: App, lesson_file: cli.File?) -> u8 {
@@ -171,9 +175,12 @@ fn run_board(edit app: App, lesson_file: cli.File?) -> u8 {
   }
 
   match ending {
-    :quit => finish(edit app, lesson_file)
-    :interrupted => 130  // as a shell reports Ctrl-C
+    :quit => return if save_or_report(edit app, lesson_file) { print_own_card(app) } else { 1 }
+    :ctrl_c => _ = save_or_report(edit app, lesson_file)
+    :signal => {}
   }
+
+  130  // as a shell reports Ctrl-C
 }
 
 fn parse_file(file: cli.File, contents: [u8]) -> Lesson {
