@@ -670,3 +670,25 @@ test "a signal leaves an unsaved lesson as it is, and prints nothing" {
     expect board.stdout() == ""
   })
 }
+
+test "text after a good tilt is reported as that, and a bad tilt still is too" {
+  with_pixie(() => {
+    more = "there's more after the tilt, which may be invisible. End the line there."
+    bad_tilt = "this tilt can't be held. Use -75° to +75°, in steps of 5°."
+    start = "Right side, back view: lift 90°, line at 5.0 cm, tilt "
+    for (ending, reason) in [
+      ("+15° (mirror)", more),
+      ("15 (mirror)", more),
+      ("+15°\u{a0}", more),
+      ("+15°\r{nape_line.trim()}", more),
+      ("+80°", bad_tilt),
+      ("+15.5°", bad_tilt),
+    ] {
+      write_file("own.txt", "{start}{ending}\n")
+      expect run_command("--target own.txt --card") == failure(1, "own.txt, line 1: {reason}")
+    }
+
+    write_file("own.txt", "{start}+15°  \n")
+    expect run_command("--target own.txt --card").exit_code == 0
+  })
+}
