@@ -52,6 +52,25 @@ test "a number that the keys can't reach is rejected, and never rounded" {
   }
 }
 
+// A line with this character is reported as not being UTF-8.
+type ValidText = Text where not it.contains("\u{fffd}")
+
+test "whatever follows a tilt, the tilt is blamed just if the keys can't reach it" (
+  degrees: i8,
+  has_plus: Bool,
+  has_degree_sign: Bool,
+  more: ValidText,
+) {
+  plus = if has_plus and degrees >= 0 { "+" } else { "" }
+  unit = if has_degree_sign { "°" } else { "" }
+  step = "Crown, side view: lift 90°, line at 6.5 cm, tilt {plus}{degrees}{unit}"
+  is_good = -75 <= degrees <= 75 and degrees % 5 == 0
+  expected = if is_good { "there's more after the tilt" } else { "this tilt can't be held" }
+  for gap in [" (", "\u{a0}", "\u{200b}", "\rN", "\tx", ". x", ", x", "°°", "x"] {
+    expect problem_with("{step}{gap}{more}")?.reason.starts_with(expected) == true
+  }
+}
+
 test "the first bad line is the one that's reported, whatever is wrong further down" {
   misses = "Nape, side view: lift 0°, line at 32.0 cm, tilt 0°"
   expect parse(concat(["\r\n{misses}\r\nTemple\r\n", [u8(0xb0)]])) fails BadLine {
