@@ -69,6 +69,8 @@
   written.
 - A file is UTF-8, and may have a byte-order mark and spaces around a step. Otherwise the wording is
   exact, so `nape` and `6 cm` are rejected. Blank lines count in a line's number.
+- A tilt with a fraction, such as `15.0°` or `15,5°`, can't be held. It isn't a good tilt with more
+  after it.
 - A mistake in the options is reported first, then one in the target's file, then the lesson's.
 - A save rewrites the whole file in the board's wording, without blank lines. It holds only steps,
   and not the target.

@@ -5,6 +5,8 @@ import ./haircut { Haircut }
 import ./head { Section }
 import ./words
 
+const digits = ascii_set("0123456789")
+
 // Only this module makes one, so no file brings in a cut that couldn't be made by the keys.
 pub type Lesson { pub readonly haircut: Haircut }
   claim @haircut.could_be_made_by_keys()
@@ -18,6 +20,7 @@ pub table Problem | reason: Str {
   bad_lift        | "this lift can't be held. Use 0° to 180°, in steps of 15°."
   bad_length      | "this line can't be held. Use 0.5 to 32.0 cm, in steps of 0.5 cm, with one decimal place."
   bad_tilt        | "this tilt can't be held. Use -75° to +75°, in steps of 5°."
+  more_after_tilt | "there's more after the tilt, which may be invisible. End the line there."
   hidden_fringe   | "the fringe can't be held in the back view. Use the side view."
   unseen_lift     | "this lift can't be seen from this view. Use the other view."
   too_steep       | "this line is too steep to cut at this length. Tilt it less."
@@ -67,7 +70,7 @@ fn parse_step(line: Str) -> Cut {
     view: View.from_name(view_name) else fail Problem.unknown_view,
     lift: parse_lift(lift) else fail Problem.bad_lift,
     length: parse_length(length) else fail Problem.bad_length,
-    tilt: parse_tilt(tilt) else fail Problem.bad_tilt,
+    tilt: parse_tilt(tilt) else fail why_not_a_tilt(tilt),
   }
 
   if step.section is :fringe and step.view is :back { fail Problem.hidden_fringe }
@@ -94,4 +97,12 @@ fn parse_length(part: Str) -> Length? {
 fn parse_tilt(part: Str) -> Tilt? {
   degrees = try part.trim_suffix("°").to_int()
   if degrees % tilt_step == 0 { Tilt.of(degrees) } else { none }
+}
+
+// A tilt is good if the number that it starts with is. That includes any fraction, as in 15.5°.
+fn why_not_a_tilt(part: Str) -> Problem {
+  sign_size = if part.bytes is ['+' | '-', ..] { 1 } else { 0 }
+  end = part.skip(sign_size, digits)
+  has_fraction = part.bytes[end..] is ['.' | ',', '0'..='9', ..]
+  if has_fraction or parse_tilt(part[..end]) is none { :bad_tilt } else { :more_after_tilt }
 }

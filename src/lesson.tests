@@ -34,7 +34,7 @@ test problem_with {
   "Temple, side view: lift 45°, line at 6.5 cm, tilt 0°"      => :unknown_section
   "Crown, top view: lift 45°, line at 6.5 cm, tilt 0°"        => :unknown_view
   "Crown, side view: lift 45°, line at 6.5 mm, tilt 0°"       => :not_a_step
-  "Crown, side view: lift 45°, line at 6.5 cm, tilt 0° or 5°" => :bad_tilt
+  "Crown, side view: lift 45°, line at 6.5 cm, tilt 0° or 5°" => :more_after_tilt
 }
 
 test "a number that the keys can't reach is rejected, and never rounded" {
@@ -47,7 +47,7 @@ test "a number that the keys can't reach is rejected, and never rounded" {
     expect problem_with("Crown, side view: lift 0°, line at {length} cm, tilt 0°") == :bad_length
   }
 
-  for tilt in ["80", "-80", "3", "-3", "+-5", "", huge] {
+  for tilt in ["80", "-80", "3", "-3", "+-5", "", "15.0", "15,5", "150", "−15", huge] {
     expect problem_with("Crown, side view: lift 0°, line at 6.5 cm, tilt {tilt}°") == :bad_tilt
   }
 }
