@@ -26,7 +26,7 @@ Enter until every section has a ✓. With `--style none` there's no target.
 | `,` `.` | Tilt the line 5° counterclockwise (+) or clockwise (-), from square to the way that the hair is combed |
 | Enter | Cut |
 | `s` | Hold the suggested cut, without making it |
-| `u`, `n` | Undo a cut, or start on a new head |
+| `u`, `n` | Undo a cut, or start on a new head. Both change a lesson's file |
 | `t` | Change the target |
 | `c` | Show the card |
 | `?` | Show what each color and mark means |
@@ -49,7 +49,8 @@ would overcut. You get the trainer's next step then, or an empty row if there's 
 
 ## Keeping a lesson
 With `--lesson FILE`, your steps are saved whenever they change. The first cut creates the file. The
-next time, the board opens with those cuts made.
+next time, the board opens with those cuts made. A lesson doesn't keep its target, so name that each
+time, with `--style` or `--target`.
 
 Undo changes the file too: `u` takes the step out of it. To look back through a lesson, press `c`.
 Before `u` takes out a step that the lesson was opened with, it asks. After one `y`, it doesn't ask
@@ -76,7 +77,9 @@ made again.
        Left side, back view: lift 90°, line at 5.0 cm, tilt -15°
 
    Each step has to be one that the keys can hold, that isn't refused, and that takes hair off after
-   those above it. Otherwise the board doesn't open, and says which line to correct.
+   those above it. Otherwise the board doesn't open, and says which line to correct. A file
+   that's been cut short is accepted if what's left is good steps, even if `tilt -55°` has become
+   `tilt -5`.
 3. Print its card. The style has the file's name, without its folder or last extension.
 
        out/haircut --target "House pixie.txt" --card > card.txt
