@@ -77,8 +77,8 @@ None.
 - A save that failed is tried again at the next change of steps, or at `q` or Ctrl-C. After a signal
   or a closed terminal it isn't, and nothing is printed. "NOT SAVED" and the reason have the bottom
   row, on the card and the help too.
-- With no target, nothing counts as overcut, only mirror images are suggested, and `s` is listed even
-  when there's none. The third picture doesn't show the held cut.
+- With no target, nothing counts as overcut, only mirror images are suggested, and `s` is listed
+  even when there's none. The third picture doesn't show the held cut.
 - Partings run midway between the roots of two sections, on the near half of the head. The hairline
   isn't drawn, and cards have no partings.
 - Ctrl-C quits even while the help is showing. Any other key, including `q`, only closes it.

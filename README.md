@@ -60,8 +60,9 @@ If a save fails, "NOT SAVED" shows until one succeeds. `q` or Ctrl-C tries once 
 too, it prints your card and says why, and `q` exits with 1. Ctrl-C always exits with 130.
 
 A save also fails, and leaves the file alone, if an editor or another board has changed what's in
-it. Put it back as it was, or move it away, and the next save succeeds. A file that's been deleted is
-made again.
+it. Put it back as it was, or move it away, and the next save succeeds. A file that's been deleted
+is made again. An editor's change can still be lost if it comes in the instant that a save is
+finishing.
 
 ## Inventing a style, and handing it out
 1. Cut it with no target. Nothing is judged, only mirror images are suggested, and the third picture
@@ -125,12 +126,16 @@ allowed, in files too, and its step on the card has the same sentence.
 - A cut that takes hair off leaves the measured strand at the stated length, unless it was shorter
   already. That each section has such a strand is only tested.
 - A refused cut changes neither your hair nor your steps, and stays held.
+- A cut counts as missing hair exactly when it isn't refused, and would leave a strand that grows
+  beyond the line uncut on a new head. Which strands grow there is only tested.
 
 **Your steps**
 - Only a cut, an undo or a new head changes your hair or your steps. The cut that's made is the one
   that you're holding.
-- Each cut that takes hair off is added to your steps, and undo removes the last. Repeating the steps
-  on a new head gives the same hair.
+- Each cut that takes hair off is added to your steps, and undo removes the last, unless it asks
+  first. Repeating the steps on a new head gives the same hair.
+- The steps that a lesson was opened with stay on the board until you press `y`. Until then, undo
+  asks about exactly those. That `y` is taken only at a question is only tested.
 - Every step, whether yours or a file's, is one that the keys can hold, that isn't refused, and that
   takes hair off after those above it.
 
@@ -163,27 +168,30 @@ crash. They also rely on these, which are only tested:
   suggested.
 - All that you see: the pictures, marks, verdicts, warnings, wording and card.
 - That a file is read as it's written, with a good one accepted and a bad line reported, never
-  skipped. Also what's saved, and when. So it isn't proved that a reopened lesson has your steps.
+  skipped. Also what's saved, and when. So it isn't proved that a reopened lesson has your steps,
+  that a save leaves someone else's change alone, or that you're told of an unsaved lesson.
 
 ## What's only tested
 - **The geometry.** At each of the 13 lifts, every strand is measured to see that it keeps its
-  length, is taut and stays outside the skull. The line, and whether it's refused, are compared with
-  a separate calculation for every hold that the keys can reach. At every lift and tilt, a step's
-  angle is measured in three dimensions, from the way that the hair is combed. For chosen and
-  generated cuts, each held strand is followed to see that it ends at the line or never meets it.
-  Each strand's section is tested too. For every hold that the keys can reach, a cut and its mirror
-  image leave a new head even, strand for strand.
+  length, is taut and stays outside the skull. The line, whether it's refused, and whether it misses
+  hair are compared with a separate calculation for every hold that the keys can reach. At every
+  lift and tilt, a step's angle is measured in three dimensions, from the way that the hair is
+  combed. For chosen and generated cuts, each held strand is followed to see that it ends at the
+  line or never meets it. Each strand's section is tested too. For every hold that the keys can
+  reach, a cut and its mirror image leave a new head even, strand for strand.
 - **The pictures.** For chosen and generated haircuts, they're read back from their braille, and
   compared with the strands, the line, the partings and the marks to within one dot. A strand that's
   hidden behind others can't be checked that way.
 - **The board.** After set lessons and generated keys, its three pictures, verdicts, suggestion and
   warning are compared with the hair, also while a notice is showing.
 - **The card.** Its words are read back and the cuts made on a new head, including through the
-  built program for a card of over 300 steps. Its diagrams and overcut marks are compared with its
+  built program for a card of over 300 steps. Its diagrams and warnings are compared with its
   steps, and its result pictures with the hair.
 - **Lessons.** Every hold that the keys can reach is written and read back, and generated lessons
   are reopened. On a simulated machine, saves meet signals, kills, power cuts, a failing disk and a
-  second board. A lesson of over 300 steps is saved, reopened and followed through the built program.
+  second board. Two boards and an editor take generated turns at one file, and leave by `q` or
+  Ctrl-C, and the file, the messages and the cards are compared with a model. A lesson of over 300
+  steps is saved, reopened and followed through the built program.
 - That nothing is judged when there's no target, the help, and a terminal that's too small.
 - The styles' shapes, the keys, the options and the handling of the terminal.
 
