@@ -26,7 +26,7 @@ Enter until every section has a ✓. With `--style none` there's no target.
 | `,` `.` | Tilt the line 5° counterclockwise (+) or clockwise (-), from square to the way that the hair is combed |
 | Enter | Cut |
 | `s` | Hold the suggested cut, without making it |
-| `u`, `n` | Undo a cut, or start on a new head. Both change a lesson's file |
+| `u`, `n` | Undo a cut, which brings the hair back, or start on a new head. Both change a lesson's file |
 | `t` | Change the target |
 | `c` | Show the card |
 | `?` | Show what each color and mark means |
@@ -39,7 +39,8 @@ end in × where they hang. `+3.0 cm` beside a section is the most that any of it
 by.
 
 ## Matching the other side
-When your last step is in Left side, Right side, Left top or Right top, the board suggests its mirror
+The board suggests the trainer's steps in her order. But whenever your last step is in Left side,
+Right side, Left top or Right top, even after an undo, it first suggests that step's mirror
 image, marked `(mirror)`. That's the same view, lift and line on the other side, with the opposite
 tilt. It needn't be one of the trainer's steps, so your card may differ from hers. Once it's cut,
 it's an ordinary step.
@@ -48,6 +49,9 @@ It isn't suggested if it would take nothing off, if that section has a ✓ or is
 would overcut. You get the trainer's next step then, or an empty row if there's no target.
 
 ## Keeping a lesson
+Without a lesson, the card that `q` prints is the only record of your steps, and Ctrl-C leaves
+without printing it.
+
 With `--lesson FILE`, your steps are saved whenever they change. The first cut creates the file. The
 next time, the board opens with those cuts made. A lesson doesn't keep its target, so name that each
 time, with `--style` or `--target`.
