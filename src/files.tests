@@ -1,8 +1,9 @@
 // These tests run the real main on a simulated machine, with a disk and a terminal.
+import file_details
 import extra/tui
 import server/scenarios {
-  CommandResult, HostProcess, becomes_true, read_file, remove_file, run_command, set_disk_fault,
-  start_command, wait, write_file,
+  CommandResult, HostProcess, becomes_true, main_host, read_file, remove_file, run_command,
+  set_disk_fault, start_command, wait, write_file,
 }
 import ./hairstyle { Hairstyle }
 import ./lesson
@@ -690,5 +691,105 @@ test "text after a good tilt is reported as that, and a bad tilt still is too" {
 
     write_file("own.txt", "{start}+15°  \n")
     expect run_command("--target own.txt --card").exit_code == 0
+  })
+}
+
+test "a lesson doesn't keep its target" {
+  with_pixie(() => {
+    expect exit_code_after(open_board("--style crop --lesson ana.txt"), "s\r".repeat(8) + "q") == 0
+    as_bob = run_command("--lesson ana.txt --card").stdout
+    expect as_bob.starts_with("TEACHING CARD: Blunt bob, 8 steps\n")
+    expect as_bob.count("Don't copy this") == 8 and as_bob.contains("Nape        overcut by 6.9 cm")
+
+    as_crop = run_command("--lesson ana.txt --card --style crop").stdout
+    expect not as_crop.contains("Don't copy this") and as_crop.count(" matches\n") == 8
+  })
+}
+
+test "a mistake in the options is reported first, then the target's, and then the lesson's" {
+  with_pixie(() => {
+    write_file("bad.txt", "Temple\n")
+    write_file("mine.txt", "\nnape, side view: lift 0°, line at 8.0 cm, tilt 0°\n")
+    options = run_command("--lesson mine.txt --target bad.txt --card --style bob")
+    expect options.exit_code == 2 and options.stdout == "" and not options.stderr.contains(".txt")
+    expect options.stderr.contains("--style and --target can't be used together")
+
+    wording = "Word it like \"Nape, side view: lift 45°, line at 3.5 cm, tilt +10°\"."
+    expect run_command("--lesson mine.txt --target bad.txt --card")
+      == failure(1, "bad.txt, line 1: this isn't a step. {wording}")
+
+    sections = "Nape, Back, Crown, Fringe, Left side, Left top, Right side or Right top"
+    expect run_command("--lesson mine.txt --card")
+      == failure(1, "mine.txt, line 2: this isn't a step. Its section has to be {sections}.")
+  })
+}
+
+test "a file that's cut short is accepted if what's left is a good step" {
+  with_pixie(() => {
+    start = "Nape, back view: lift 0°, line at 8.0 cm, tilt -"
+    write_file("own.txt", "{start}5")
+    card = run_command("--target own.txt --card")
+    expect card.exit_code == 0 and card.stdout.contains("tilted 5° clockwise.")
+
+    write_file("own.txt", start)
+    expect run_command("--target own.txt --card")
+      == failure(1, "own.txt, line 1: this tilt can't be held. Use -75° to +75°, in steps of 5°.")
+  })
+}
+
+test "q reports an unsaved lesson that has no steps, and prints no card" {
+  with_pixie(() => {
+    write_file("mine.txt", nape_line)
+    board = open_board("--lesson mine.txt")
+    write_file("mine.txt", nape_line + "\n")
+    press(board, "uy", "NOT SAVED")
+    expect bottom_row(board) == "NOT SAVED: {changed_reason}"
+
+    expect exit_code_after(board, "q") == 1 and board.stdout() == ""
+    expect board.terminal_output().contains("haircut: the lesson wasn't saved: {changed_reason}\r")
+    expect read_file("mine.txt") == nape_line + "\n"
+  })
+}
+
+test "someone else's change goes unreported if there's nothing to save" {
+  with_pixie(() => {
+    write_file("mine.txt", nape_line)
+    board = open_board("--lesson mine.txt")
+    write_file("mine.txt", nape_line + "\n")
+    press(board, "2t", "Target: A-line bob")
+    expect not screen(board).contains("NOT SAVED")
+
+    expect exit_code_after(board, "q") == 0 and not board.terminal_output().contains("haircut:")
+    expect board.stdout().starts_with("TEACHING CARD: A-line bob, 1 step\n")
+    expect read_file("mine.txt") == nape_line + "\n"
+  })
+}
+
+test "a save goes through a link, and keeps the file's permissions" {
+  with_pixie(() => {
+    owner_only = 0o600
+    write_file("real.txt", nape_line)
+    main_host().run_function(() => {
+      file_details.chmod("real.txt", owner_only)
+      file_details.make_symlink("real.txt", "link.txt")
+    })
+
+    expect exit_code_after(open_board("--lesson link.txt"), "s\rq") == 0
+    expect read_file("real.txt") == nape_line + back_line
+    main_host().run_function(() => {
+      expect file_details.link_target("link.txt") == "real.txt".bytes
+      expect file_details.metadata("real.txt", follow: false)?.mode == owner_only
+    })
+  })
+}
+
+test "the card goes by the last target that was chosen" {
+  with_pixie(() => {
+    board = open_board("")
+    press(board, "5\r", "Left side is overcut by 5.5 cm.")
+    expect exit_code_after(board, "ttttq") == 0
+    card = board.stdout()
+    expect card.starts_with("TEACHING CARD: Layered crop, 1 step\n")
+    expect not card.contains("Don't copy this") and card.contains("Left side   too long by 8.0 cm")
   })
 }
