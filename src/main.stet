@@ -13,44 +13,10 @@ import ./aim { Aim }
 import ./app { App }
 import ./card
 import ./cut { Cut }
-import ./hairstyle { Hairstyle }
 import ./lesson { Lesson }
+import ./options { Options }
+import ./reading
 import ./view
-
-// What --style takes, which is a built-in style or "none".
-data StyleName { style: Hairstyle? }
-
-StyleName is Shown {
-  fn text(self) -> Text { (@style?.name else "none").replace("_", "-") }
-}
-
-StyleName is FromText {
-  misfit = "has to be one of bob, a-line, stacked, long-layers, crop, none"
-
-  fn read(text: Str) -> StyleName? {
-    names = Hairstyle.all.map(style => StyleName { style }) + [StyleName { style: none }]
-    names.first_where(name => name.text() == text.replace("_", "-"))
-  }
-}
-
-// Lift sections of hair from a drawn head, cut them, and see how they fall.
-data Options {
-  // the first target: bob (the default), a-line, stacked, long-layers, crop or none
-  style: StyleName?,
-  target: cli.File?,  // aim for the haircut that this file's steps make
-  lesson: cli.File?,  // keep your steps in this file, and go on from any that it has
-  card: Bool,         // print the lesson's card, or else the trainer's, with no board
-}
-  where style is none or target is none, "--style and --target can't be used together",
-    not (card and lesson is none and style is some(name) and name.style is none),
-    "--card needs --lesson if there's no target"
-
-Options is cli.Cli {
-  style as "--style NAME", target as "--target FILE", lesson as "--lesson FILE"
-}
-
-// Why a file can't be used. The message begins with its name.
-type BadFile { message: Text }
 
 // How long the program has to finish after a signal such as SIGTERM.
 const time_to_stop = 5s
@@ -183,33 +149,16 @@ fn run_board(edit app: App, lesson_file: cli.File?) -> u8 {
   130  // as a shell reports Ctrl-C
 }
 
-fn parse_file(file: cli.File, contents: [u8]) -> Lesson {
-  lesson.parse(contents) catch bad {
-    fail BadFile { message: "{file.text()}, line {bad.number}: {bad.problem.reason}" }
-  }
-}
-
 fn first_aim(options: Options) -> Aim {
   if options.style is some(name) { return :built_in(name.style else return :no_target) }
-  file = options.target else return :built_in(:bob)
-  contents = io.read(file.path()) catch e { fail BadFile { message: e.unquoted() } }
-  taught = parse_file(file, contents)
-  if taught.haircut.steps.is_empty() {
-    fail BadFile { message: "{file.text()}: a target needs at least one step" }
-  }
-
-  :from_file(aim.title_of(file.setting().path_text()), taught)
+  reading.target(options.target else return :built_in(:bob))
 }
 
 // Also returns the bytes that it was read from, if there were any.
 fn lesson_so_far(options: Options) -> (Lesson, List<u8>?) {
   file = options.lesson else return (Lesson.empty(), none)
-  contents = io.read(file.path()) catch e {
-    if e.reason is :missing and not options.card { return (Lesson.empty(), none) }
-    fail BadFile { message: e.unquoted() }
-  }
-
-  (parse_file(file, contents), contents)
+  contents = reading.contents(file, may_be_missing: not options.card)
+  (reading.steps_in(file, contents), contents)
 }
 
 pub fn main() -> u8 {

@@ -4,6 +4,7 @@ import system { FakeEnv, FakeLog, FakeStdin, FakeStdout }
 import unix { FakeTerminal }
 import ./cut { Cut }
 import ./haircut { Haircut }
+import ./hairstyle { Hairstyle }
 import ./pupil
 import ./target { Target }
 
