@@ -24,12 +24,8 @@ pub type App {
   // Why the last key did nothing. The next key clears it.
   pub notice: Text = "",
   pub screen: Screen = :board,
-  // The name of the file that keeps the steps, if there is one.
-  pub readonly lesson_file: Text?,
   // The steps that the lesson was opened with, until the trainee agrees to lose any of them.
   pub readonly protected_steps: List<Cut>,
-  // Why the last save failed. Only one that succeeds clears it.
-  pub save_failure: Text? = none,
 }
   // The board's own steps meet the rules for a file's, so none that's saved is rejected for its
   // cut.
@@ -48,7 +44,7 @@ pub type App {
   }
 
 // The board opens with the lesson's cuts made, and the last one held.
-pub fn App.new(aim: Aim, so_far: Lesson = Lesson.empty(), lesson_file: Text? = none) -> App {
+pub fn App.new(aim: Aim, so_far: Lesson = Lesson.empty()) -> App {
   claim result.aim == aim and result.work == so_far.haircut
   claim result.protected_steps == so_far.haircut.steps
 
@@ -59,7 +55,6 @@ pub fn App.new(aim: Aim, so_far: Lesson = Lesson.empty(), lesson_file: Text? = n
     target: aim.target(),
     work,
     hold: work.steps.last() else first_hold,
-    lesson_file,
     protected_steps: work.steps,
   }
 }

@@ -7,6 +7,7 @@ import ./diagram
 import ./hair { misses_hair }
 import ./head { Section }
 import ./legend { Entry, verdict_style }
+import ./lesson_file { FileStatus }
 import ./target { Verdict }
 import ./words
 
@@ -47,13 +48,17 @@ const card_keys: List<(Text, Text)> = [
 ]
 
 // This runs again after every key, so the state changes only inside a handler.
-pub fn show(edit app: App) {
+pub fn show(edit app: App, file: FileStatus?) {
   // Only a yes gives up the steps that a lesson was opened with.
   claim before App.confirm_undo(_) { last ui.is_pressed(:char('y')) returned true }
   claim before App.start_over(_) { last ui.is_pressed(:char('y')) returned true }
 
   ui.with_size((columns, rows) => {
-    if columns < min_columns or rows < min_rows { too_small(app) } else { current_screen(edit app) }
+    if columns < min_columns or rows < min_rows {
+      too_small(app)
+    } else {
+      current_screen(edit app, file)
+    }
   })
 }
 
@@ -66,22 +71,22 @@ fn too_small(app: App) {
   if app.screen is :card(lines) { ui.column(height: :fixed(0), () => card_list(lines)) }
 }
 
-fn current_screen(edit app: App) {
+fn current_screen(edit app: App, file: FileStatus?) {
   match app.screen {
     :board => board(edit app)
     :confirming_undo(step) => {
       board(edit app)
-      undo_dialog(edit app, step)
+      undo_dialog(edit app, step, file)
     }
     :confirming_new_head => {
       board(edit app)
-      new_head_dialog(edit app)
+      new_head_dialog(edit app, file)
     }
     :card(lines) => if card_screen(lines) { app.screen = :board }
     :help => help_screen(edit app)
   }
 
-  if app.save_failure is some(reason) {
+  if file?.save_failure is some(reason) {
     ui.label("NOT SAVED: {reason}", style: Style { color: :yellow, reverse: true })
   }
 }
@@ -141,10 +146,10 @@ fn board(edit app: App) {
   handle_keys(edit app)
 }
 
-fn undo_dialog(edit app: App, step: Cut) {
+fn undo_dialog(edit app: App, step: Cut, file: FileStatus?) {
   ui.dialog("undo", "Take this step out of the file?", () => {
     ui.text(words.summary(step))
-    if app.lesson_file is some(name) { ui.text("The file will be changed: {name}") }
+    if file?.name is some(name) { ui.text("The file will be changed: {name}") }
     if ui.is_pressed(:char('y'), help: "take it out") { app.confirm_undo() }
     if ui.is_pressed(:escape, help: "keep it") or ui.is_pressed(:char('n')) { app.screen = :board }
 
@@ -152,10 +157,10 @@ fn undo_dialog(edit app: App, step: Cut) {
   })
 }
 
-fn new_head_dialog(edit app: App) {
+fn new_head_dialog(edit app: App, file: FileStatus?) {
   ui.dialog("new", "Start again on a new head?", () => {
     ui.label("Your cuts so far will be lost.")
-    if app.lesson_file is some(name) { ui.text("The file will be emptied: {name}") }
+    if file?.name is some(name) { ui.text("The file will be emptied: {name}") }
     if ui.is_pressed(:char('y'), help: "start again") { app.start_over() }
     if ui.is_pressed(:escape, help: "keep them") or ui.is_pressed(:char('n')) {
       app.screen = :board

@@ -29,11 +29,13 @@ const missed_warning = "The line misses some hair that grows beyond it."
 // Crown in the side view, hanging, with the line at 16.0 cm and tilted -75°.
 const steep_hold: Text = "3{page_down.repeat(2)}{".".repeat(15)}"
 
-fn draw(edit session: ui.Session, edit app: App) -> tui.Frame {
-  session.render((edit provider) => with ui.View = edit provider { show(edit app) })
+fn draw(edit session: ui.Session, edit app: App, file: FileStatus? = none) -> tui.Frame {
+  session.render((edit provider) => with ui.View = edit provider { show(edit app, file) })
 }
 
-fn render(edit session: ui.Session, edit app: App) -> Text { draw(edit session, edit app).text() }
+fn render(edit session: ui.Session, edit app: App, file: FileStatus? = none) -> Text {
+  draw(edit session, edit app, file).text()
+}
 
 // The state and the screen after these keys are typed on a standard terminal.
 fn typed(keys: Str, aim: Aim = :built_in(:bob)) -> (App, Text) {
@@ -563,13 +565,14 @@ test "t goes from no target around the built-in styles, and back" {
   expect typed("{page_up}\rtttttt", :no_target).1 == typed("{page_up}\r", :no_target).1
 }
 
+const unsaved = FileStatus { name: "mine.txt", save_failure: "the disk is full" }
+
 test "? is listed, and shows every color and mark, even beside a failed save" {
   expect screen_after("").contains("? help")
 
   var app = App.new(:built_in(:bob)), session = ui.Session.new((80, 24))
-  app.save_failure = "the disk is full"
   session.send_keys("?")
-  frame = draw(edit session, edit app)
+  frame = draw(edit session, edit app, unsaved)
   for ink in Ink.all {
     expect glyphs(frame).any(row => row[0] == Glyph { char: '⠶', style: ink.style })
   }
@@ -590,15 +593,14 @@ test "the next key only closes the help" {
 
 test "a small terminal shows only a request, ignores keys, and comes back as it was" {
   var app = App.new(:built_in(:bob)), session = ui.Session.new((80, 24))
-  app.save_failure = "the disk is full"
   session.send_keys(each("", "\r\r", "\rn", "?", "s\rs\rc{page_down}"))
-  before = render(edit session, edit app)
+  before = render(edit session, edit app, unsaved)
 
   session.resize(each((79, 24), (80, 23)))
   session.send_keys("2\ryutc?{up}{page_down}")
-  expect render(edit session, edit app).trim() == "Make the terminal at least 80 by 24."
+  expect render(edit session, edit app, unsaved).trim() == "Make the terminal at least 80 by 24."
   session.resize((80, 24))
-  expect render(edit session, edit app) == before and not session.has_quit()
+  expect render(edit session, edit app, unsaved) == before and not session.has_quit()
 }
 
 test "a terminal that starts small ignores all but q" {
@@ -678,20 +680,20 @@ test "with no target, the row is empty and s does nothing unless a mirror image 
 }
 
 test "the question before an undo shows its step and file, and takes keys as a new head's does" {
-  var app = App.new(:no_target, lesson.parse(pixie_text), "mine.txt")
-  var session = ui.Session.new((80, 24))
+  var app = App.new(:no_target, lesson.parse(pixie_text)), session = ui.Session.new((80, 24))
+  file = FileStatus { name: "mine.txt" }
   session.send_keys("1")
-  before = render(edit session, edit app)
+  before = render(edit session, edit app, file)
   session.send_keys("u")
-  asked = render(edit session, edit app)
+  asked = render(edit session, edit app, file)
   for shown in ["Take this step out of the file?", "Left side, back view: lift 90°", "mine.txt"] {
     expect asked.contains(shown) and not before.contains(shown)
   }
 
   session.send_keys("\ruYqcst?2 {up}{page_down}")
-  expect render(edit session, edit app) == asked and not session.has_quit()
+  expect render(edit session, edit app, file) == asked and not session.has_quit()
   session.send_keys(each("n", "\x1b"))
-  expect render(edit session, edit app) == before and app.work.steps == pixie
+  expect render(edit session, edit app, file) == before and app.work.steps == pixie
 }
 
 const missed_row = Cut { section: :fringe, length: 30 }
