@@ -4,38 +4,14 @@
 // steps.
 import cli
 import io
-import screen_io { ScreenIo }
 import system
-import terminal
-import extra/term_ui as ui
 import ./aim { Aim }
 import ./app { App }
+import ./board { Ending }
 import ./card
 import ./lesson_file { OpenLesson }
 import ./options { Options }
 import ./reading
-import ./view
-
-// How long the program has to finish after a signal such as SIGTERM.
-const time_to_stop = 5s
-
-type Ending = quit | ctrl_c | signal
-
-// Takes over the terminal, runs the view until it ends, and then puts the terminal back.
-fn run_on_screen(edit app: App) -> Ending {
-  (ending, received) = terminal.full_screen(time_to_stop, screen => {
-    with ScreenIo = screen.io() {
-      ui.run(edit app, ui.Options { uses_mouse: false }, (edit draft, edit provider) => {
-        with ui.View = edit provider { view.show(edit draft, OpenLesson.status()) }
-        lesson_file.save_if_changed(draft.work.steps)
-      })
-    }
-  })
-
-  // If a signal stopped the program, it exits by that signal once main has returned.
-  if received is some(signal) { Signals.exit_with_signal(signal) }
-  if ending is :quit { :quit } else if received is none { :ctrl_c } else { :signal }
-}
 
 fn print_card(lines: [Text]) -> u8 {
   io.write_stdout(lines.join("\n") + "\n") catch e {
@@ -49,28 +25,26 @@ fn print_own_card(app: App) -> u8 {
   if app.work.steps.is_empty() { 0 } else { print_card(app.card()) }
 }
 
-// Tries a failed save once more. If that fails too, this prints the card, which is then the only
-// record, says why, and returns false.
-fn save_or_report(app: App) -> Bool {
-  reason = lesson_file.retry_failed_save(app.work.steps) else return true
-  _ = print_own_card(app)
-  Log.line("haircut: the lesson wasn't saved: {system.unquoted_line(reason)}")
-  false
-}
-
-fn run_board(edit app: App) -> u8 {
-  // The board stays on the terminal even if the card is going to a file or a printer.
-  ending = terminal.take_over_output(() => run_on_screen(edit app)) catch e {
-    return io.report(1, "haircut: can't use the terminal: {e}")
+// Returns the exit code.
+fn leave(app: App, ending: Ending) -> u8 {
+  unsaved = if ending is :signal { none } else { lesson_file.retry_failed_save(app.work.steps) }
+  if unsaved is some(reason) {
+    _ = print_own_card(app)  // It's now the only record of her steps.
+    Log.line("haircut: the lesson wasn't saved: {system.unquoted_line(reason)}")
   }
 
   match ending {
-    :quit => return if save_or_report(app) { print_own_card(app) } else { 1 }
-    :ctrl_c => _ = save_or_report(app)
-    :signal => {}
+    :quit => if unsaved is none { print_own_card(app) } else { 1 }
+    :ctrl_c | :signal => 130  // as a shell reports Ctrl-C
+  }
+}
+
+fn run_board(edit app: App) -> u8 {
+  ending = board.run(edit app) catch e {
+    return io.report(1, "haircut: can't use the terminal: {e}")
   }
 
-  130  // as a shell reports Ctrl-C
+  leave(app, ending)
 }
 
 fn first_aim(options: Options) -> Aim {
