@@ -6,6 +6,7 @@ import server/scenarios {
   set_disk_fault, start_command, wait, write_file,
 }
 import ./hairstyle { Hairstyle }
+import ./keyboard { ctrl_c, escape, left, page_up, right, up }
 import ./lesson
 import ./main
 import ./practice { edited_pixie_text, pixie, pixie_keys, pixie_text }
@@ -18,9 +19,6 @@ const pixie_file = "styles/House pixie.txt"
 fn with_pixie(scene: fn()) {
   scenarios.run(main.main, autostart: false, files: [(pixie_file, pixie_text)], scene)
 }
-
-const page_up = "\x1b[5~"
-const ctrl_c = "\x03"
 
 fn screen(board: HostProcess) -> Text {
   var pane = tui.Pane.new(80, 24, 0)
@@ -138,7 +136,7 @@ test "a lesson has to be readable, and for --card it has to be there" {
 test "a style is invented with no target, and its file has just its steps" {
   with_pixie(() => {
     unused = open_board("--style none --lesson new.txt")
-    expect exit_code_after(unused, "unyv\x1b[A\rq") == 0 and read_file("new.txt") is none
+    expect exit_code_after(unused, "unyv{up}\rq") == 0 and read_file("new.txt") is none
 
     board = open_board("--style none --lesson new.txt")
     expect exit_code_after(board, pixie_keys + "q") == 0 and read_file("new.txt") == pixie_text
@@ -301,8 +299,8 @@ test "only the last step is mirrored, whether it's last by a cut, an undo or ope
   with_pixie(() => {
     mirror_row = "Suggested: Left top, side view: lift 0°, line at 24.0 cm, tilt -10° (mirror)"
     board = open_board("--lesson mine.txt")
-    press(board, "8{"\x1b[C".repeat(28)},,\r", mirror_row)
-    press(board, "1v{"\x1b[D".repeat(28)}..\r", "Suggested: {nape_line.trim()}")
+    press(board, "8{right.repeat(28)},,\r", mirror_row)
+    press(board, "1v{left.repeat(28)}..\r", "Suggested: {nape_line.trim()}")
     expect read_file("mine.txt")
       == "Right top, side view: lift 0°, line at 24.0 cm, tilt +10°\n"
         + "Nape, back view: lift 0°, line at 10.0 cm, tilt 0°\n"
@@ -324,7 +322,7 @@ test "a style is invented from side to side, and a mirrored cut is an ordinary s
     wait(1s)
     expect screen(board) == opened
 
-    press(board, "5v{"\x1b[A".repeat(6)}{"\x1b[D".repeat(10)}...\r", "Suggested: {image} (mirror)")
+    press(board, "5v{up.repeat(6)}{left.repeat(10)}...\r", "Suggested: {image} (mirror)")
     press(board, "s", "Holding:   {image}")
     expect read_file("new.txt") == "{cut}\n"
     board.type_text("\r")
@@ -473,7 +471,7 @@ fn ModelBoard.make(edit self, change: Change, edit file: ModelFile?) {
   before = @lengths.size
   match change {
     :cut => {
-      @process.type_text("\x1b[D\r")
+      @process.type_text("{left}\r")
       @held -= 5
       @lengths.push(@held)
     }
@@ -492,13 +490,13 @@ fn ModelBoard.make(edit self, change: Change, edit file: ModelFile?) {
 }
 
 // A screen, and the keys that leave the program from it.
-table Exit           | keys: Text | is_ctrl_c: Bool {
-  q_on_board         | "q"        | false
-  q_on_card          | "cq"       | false
-  ctrl_c_on_board    | "\x03"     | true
-  ctrl_c_on_card     | "c\x03"    | true
-  ctrl_c_on_help     | "?\x03"    | true
-  ctrl_c_at_question | "n\x03"    | true
+table Exit           | keys: Text  | is_ctrl_c: Bool {
+  q_on_board         | "q"         | false
+  q_on_card          | "cq"        | false
+  ctrl_c_on_board    | ctrl_c      | true
+  ctrl_c_on_card     | "c{ctrl_c}" | true
+  ctrl_c_on_help     | "?{ctrl_c}" | true
+  ctrl_c_at_question | "n{ctrl_c}" | true
 }
 
 // Either her steps end up saved, or she's told why not and has their card.
@@ -576,7 +574,7 @@ test "u asks before it takes a saved step out of the file, and only until I say 
     press(board, "u".repeat(8), undo_question)
     expect screen(board).contains("crop.txt") and read_file("crop.txt") == saved
 
-    press(board, "\x1b", "Every section matches")
+    press(board, escape, "Every section matches")
     expect becomes_true(1s, () => not screen(board).contains(undo_question))
     expect screen(board).count("✓") == 8
     press(board, "u", undo_question)
@@ -594,7 +592,7 @@ test "u asks before it takes a saved step out of the file, and only until I say 
 test "u doesn't ask about my own cut, even after a new head" {
   with_pixie(() => {
     board = open_crop()
-    press(board, "\x1b[D\r", "Fringe is overcut by 0.5 cm.")
+    press(board, "{left}\r", "Fringe is overcut by 0.5 cm.")
     expect lines_in_crop() == 9
     press(board, "u", "Fringe ✓")
     expect lines_in_crop() == 8 and not screen(board).contains(undo_question)

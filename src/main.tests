@@ -5,6 +5,7 @@ import unix { FakeTerminal }
 import ./cut { Cut }
 import ./haircut { Haircut }
 import ./hairstyle { Hairstyle }
+import ./keyboard { ctrl_c, left, steep_hold, up }
 import ./pupil
 import ./target { Target }
 
@@ -35,9 +36,8 @@ test "quitting prints the card, even into a pipe" {
 
 test "a refused cut puts nothing on the card" {
   run_as_written()
-  unseen_lift: Text = "v\x1b[A"
-  steep_line = "3\x1b[6~\x1b[6~{".".repeat(15)}"
-  Stdin.after(1s, "{each(unseen_lift, steep_line)}\r")
+  unseen_lift = "v{up}"
+  Stdin.after(1s, "{each(unseen_lift, steep_hold)}\r")
   Stdin.after(2s, "q")
   expect main() == 0 and not Stdout.out.contains("TEACHING CARD")
   expect Stdout.out.contains("cut:")  // The notice is drawn a word at a time.
@@ -45,7 +45,7 @@ test "a refused cut puts nothing on the card" {
 
 test "Ctrl-C isn't a success, and prints no card" {
   run_as_written()
-  Stdin.after(1s, "s\r{each("", "?")}\x03")
+  Stdin.after(1s, "s\r{each("", "?")}{ctrl_c}")
   expect main() == 130 and not Stdout.out.contains("TEACHING CARD")
 }
 
@@ -90,7 +90,6 @@ test "it says so if the card can't be printed" {
 
 test "the card that's printed has the cuts that she made and kept, and no others" {
   run_as_written()
-  (up, left) = ("\x1b[A", "\x1b[D")
   keys = [
     "2{up.repeat(6)}\r",
     "\r",  // This misses.

@@ -1,6 +1,7 @@
 // A trainee's attempt at the blunt bob, which has some of everything that a picture can show.
 import ./cut { Cut, View }
 import ./head { Section }
+import ./keyboard { left, right, up }
 
 pub const attempt: List<Cut> = [
   // A millimeter too short.
@@ -41,16 +42,9 @@ pub const pixie: List<Cut> = [
 ]
 
 // The keys that make those cuts on a new board.
-pub const pixie_keys: Text = "\x1b[A".repeat(3)
-  + "\x1b[D".repeat(13)
-  + ",,\r"
-  + "2"
-  + "\x1b[A".repeat(3)
-  + "\x1b[C".repeat(5)
-  + "..\r"
-  + "5v"
-  + "\x1b[D".repeat(2)
-  + "...\r"
+pub const pixie_keys: Text = "{up.repeat(3)}{left.repeat(13)},,\r"
+  + "2{up.repeat(3)}{right.repeat(5)}..\r"
+  + "5v{left.repeat(2)}...\r"
 
 // The same file after an edit on Windows, by someone who couldn't find the ° key.
 pub const edited_pixie_text: Text =

@@ -6,28 +6,21 @@ import ./hair { Hair }
 import ./haircut { Haircut }
 import ./hairstyle { Hairstyle }
 import ./head { roots }
+import ./keyboard {
+  down, escape, keys_to_hold, left, page_down, page_up, right, shift_left, shift_right, shift_tab,
+  steep_hold, up,
+}
 import ./lesson
 import ./plane
 import ./practice { pixie, pixie_keys, pixie_text }
 import ./pupil
 import ./sketch { Ink }
 
-const up = "\x1b[A"
-const down = "\x1b[B"
-const right = "\x1b[C"
-const left = "\x1b[D"
-const page_up = "\x1b[5~"
-const page_down = "\x1b[6~"
-const shift_tab = "\x1b[Z"
-
 const unseen_warning = "This lift can't be seen from here. Press v to turn the head."
 const unseen_notice = "Not cut: turn the head to see the lift."
 const steep_warning = "This line is too steep to cut at this length. Tilt it less."
 const steep_notice = "Not cut: the line is too steep."
 const missed_warning = "The line misses some hair that grows beyond it."
-
-// Crown in the side view, hanging, with the line at 16.0 cm and tilted -75°.
-const steep_hold: Text = "3{page_down.repeat(2)}{".".repeat(15)}"
 
 fn draw(edit session: ui.Session, edit app: App, file: FileStatus? = none) -> tui.Frame {
   session.render((edit provider) => with ui.View = edit provider { show(edit app, file) })
@@ -147,15 +140,6 @@ test "the suggestions lead to each style" {
   expect screen.count("✓") == 8 and screen.contains("Every section matches")
 }
 
-// This starts from the hold that the board opens with.
-fn keys_to_hold(cut: Cut) -> Text {
-  "{cut.section.digit()}"
-    + (if cut.view is :back { "v" } else { "" })
-    + up.repeat(cut.lift / 15)
-    + (if cut.length < 100 { left } else { right }).repeat((cut.length - 100).abs() / 5)
-    + (if cut.tilt < 0 { "." } else { "," }).repeat(cut.tilt.abs() / 5)
-}
-
 test "each of a trainer's steps can be set by hand" {
   for step in each(Hairstyle.all).steps() { expect app_after(keys_to_hold(step)).hold == step }
 }
@@ -186,7 +170,7 @@ test "u takes back an overcut, and holds that cut again" {
 
 test "a new head needs a yes, and keeps the target" {
   expect screen_after("ts\rn").contains("Start again on a new head?")
-  expect app_after("ts\rn\ru{each("n", "\x1b")}").work.steps.size == 1
+  expect app_after("ts\rn\ru{each("n", escape)}").work.steps.size == 1
   app = app_after("ts\rny")
   expect app.work.hair == Hair.uncut() and app.work.steps.is_empty()
   expect app.aim == :built_in(:a_line) and app.screen == :board
@@ -197,7 +181,7 @@ test "c shows the card, which scrolls, and leaves out a cut that was undone" {
   screen = screen_after(keys)
   expect screen.contains("TEACHING CARD: Blunt bob, 2 steps") and screen.contains("STEP 2: Back")
   expect screen_after(keys + page_down.repeat(3)).contains("Nape        matches")
-  expect screen_after(keys + each("c", "\x1b")).contains("Holding:")
+  expect screen_after(keys + each("c", escape)).contains("Holding:")
 }
 
 test "keys on the card don't reach the hair" { expect app_after("sc\r").work.steps.is_empty() }
@@ -230,7 +214,7 @@ test "no keys break the board at any size, and only undo or a new head brings ha
 
 test "v turns the head back again, and Shift moves the line further" {
   expect app_after("vv").hold.view == :side
-  expect app_after("\x1b[1;2C").hold.length == 130 and app_after("\x1b[1;2D").hold.length == 70
+  expect app_after(shift_right).hold.length == 130 and app_after(shift_left).hold.length == 70
 }
 
 test "choosing another section keeps the lift and the line" {
@@ -374,10 +358,10 @@ table Move     | keys: Text {
   right_side   | "7"
   left_top     | "6"
   turn         | "v"
-  raise        | "\x1b[A\x1b[A\x1b[A"
-  lower        | "\x1b[B"
-  shorter      | "\x1b[D"
-  longer       | "\x1b[6~"
+  raise        | up.repeat(3)
+  lower        | down
+  shorter      | left
+  longer       | page_down
   tilt         | ",,,"
   tilt_back    | "."
   undo         | "u"
@@ -586,7 +570,7 @@ test "? is listed, and shows every color and mark, even beside a failed save" {
 
 test "the next key only closes the help" {
   var app = App.new(:built_in(:bob)), session = ui.Session.new((80, 24))
-  session.send_keys("?" + each("\r", "q", "?", "c", "n", "x", "\t", "\x1b", up))
+  session.send_keys("?" + each("\r", "q", "?", "c", "n", "x", "\t", escape, up))
   expect render(edit session, edit app) == screen_after("") and not session.has_quit()
   expect app_after("?x\r").work.steps.size == 1
 }
@@ -692,7 +676,7 @@ test "the question before an undo shows its step and file, and takes keys as a n
 
   session.send_keys("\ruYqcst?2 {up}{page_down}")
   expect render(edit session, edit app, file) == asked and not session.has_quit()
-  session.send_keys(each("n", "\x1b"))
+  session.send_keys(each("n", escape))
   expect render(edit session, edit app, file) == before and app.work.steps == pixie
 }
 
