@@ -1,11 +1,9 @@
 import ./drawing { glyphs }
 import ./hairstyle { Hairstyle }
-import ./head { roots }
 import ./plane
-import ./practice { FewCuts, attempt, view_of_lift }
+import ./practice { FewCuts, attempt, bob, view_of_lift }
 import ./pupil
-
-const bob = Target.new(Hairstyle.bob.steps())
+import ./ruler
 
 fn card_for(steps: [Cut]) -> List<Text> { lines("Bob", Haircut.new(steps), bob) }
 
@@ -88,10 +86,10 @@ fn expect_true_card(steps: [Cut], target: Target) {
     expect has_picture(card, top, 0, diagram.step(so_far, step, step_columns, step_rows))
 
     // Whoever copies this step, it's marked if it would leave her with hair that's too short.
-    shortfall = most_lacking(Haircut.new([step]).hair, target, step.section)
+    errors = ruler.measure(Haircut.new([step]).hair, target.goal.hair, step.section)
     warnings = card[top..top + step_rows].filter(line => line.contains("Don't copy"))
-    expect warnings.size == if shortfall > 0 { 1 } else { 0 }
-    expect warnings.all(line => line.ends_with("by {words.centimeters(shortfall)}."))
+    expect warnings.size == if errors.is_overcut() { 1 } else { 0 }
+    expect warnings.all(line => line.ends_with("by {words.centimeters(-errors.least)}."))
 
     // It's also marked, below its tilt, if it would leave her with a strand that wasn't cut at all.
     expect card[top + 6].ends_with("The line misses some hair that grows beyond it.")
@@ -110,20 +108,9 @@ fn expect_true_card(steps: [Cut], target: Target) {
     section = Section.all[at]
     expect line.starts_with(section.title)
       and line.ends_with(words.verdict(target.judge(work.hair, section)))
-    expect line.contains("overcut") == (most_lacking(work.hair, target, section) > 0)
+    expect line.contains("overcut")
+      == ruler.measure(work.hair, target.goal.hair, section).is_overcut()
   }
-}
-
-// How much too short a section's worst strand is, or 0 if none is.
-fn most_lacking(hair: Hair, target: Target, section: Section) -> Size {
-  var most = 0
-  for strand, root in roots {
-    if root.section == section {
-      most = max(most, target.goal.hair.lengths[strand] - hair.lengths[strand])
-    }
-  }
-
-  most
 }
 
 test "each step has its own diagram, and the result is her own hair" {

@@ -3,7 +3,8 @@ import ./cut { View }
 import ./drawing { Feature, expect_picture }
 import ./haircut { Haircut }
 import ./hairstyle { Hairstyle }
-import ./practice { FewCuts, attempt, view_of_lift }
+import ./practice { FewCuts, attempt, bob, view_of_lift }
+import ./ruler
 
 // Nothing that these tests cut is shorter than this.
 const bald = Target.new(Section.all.map(section => Cut {
@@ -119,8 +120,6 @@ test "any cut can be drawn at any size" (cut: Cut, columns: u8, rows: u8) {
   expect held(Hair.uncut(), bald, cut, columns, rows).rows == rows
   expect fallen(Hair.uncut(), bald, cut.camera(), columns, rows, pending: cut).columns == columns
 }
-
-const bob = Target.new(Hairstyle.bob.steps())
 
 fn head_features(camera: Camera) -> List<Feature> {
   portrait.outline(camera).map(line => Feature.line(:head, line))
@@ -238,7 +237,7 @@ fn parting_features(camera: Camera) -> List<Feature> {
 // the target.
 fn guidance_features(hair: Hair, target: Target, cut: Cut) -> List<Feature> {
   camera = cut.camera()
-  var features = parting_features(camera), goals = List<Feature>(), errors = List<Int>()
+  var features = parting_features(camera), goals = List<Feature>()
   for section in Section.all {
     if section != cut.section and camera.sees(section.guide()) {
       features.push(:symbol(:head, section.digit(), camera.project(section.guide())))
@@ -251,11 +250,10 @@ fn guidance_features(hair: Hair, target: Target, cut: Cut) -> List<Feature> {
       (cut.path(root.at), hair.lengths[strand], target.goal.hair.lengths[strand])
     if length < goal { features.append(stretch(camera, path, 0, length, :overcut)) }
     goals.push(:line(:goal, [camera.project(path.at(F64(goal)))]))
-    errors.push(length - goal)
   }
 
   // The dots are an invitation to cut, so an overcut section has none.
-  if errors.all(error => error >= 0) and errors.any(error => error > 5) { features.append(goals) }
+  if ruler.measure(hair, target.goal.hair, cut.section).is_unfinished() { features.append(goals) }
   features
 }
 

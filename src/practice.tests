@@ -1,8 +1,13 @@
-// A trainee's attempt at the blunt bob, which has some of everything that a picture can show.
+// Sample targets and haircuts for the other tests.
 import ./cut { Cut, View }
+import ./hairstyle { Hairstyle }
 import ./head { Section }
 import ./keyboard { left, right, up }
+import ./target { Target }
 
+pub const bob = Target.new(Hairstyle.bob.steps())
+
+// A trainee's attempt at the blunt bob, which has some of everything that a picture can show.
 pub const attempt: List<Cut> = [
   // A millimeter too short.
   Cut { section: :nape, view: :back, length: 79 },

@@ -1,8 +1,8 @@
 import ./cut { Length }
 import ./hairstyle { Hairstyle }
 import ./head { Section }
+import ./practice { bob }
 
-const bob = Target.new(Hairstyle.bob.steps())
 const bobs_first_step = Suggestion { step: Hairstyle.bob.steps()[0], is_mirror: false }
 
 fn level(section: Section, length: Length) -> Cut { Cut { section, length } }

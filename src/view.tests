@@ -14,6 +14,7 @@ import ./lesson
 import ./plane
 import ./practice { pixie, pixie_keys, pixie_text }
 import ./pupil
+import ./ruler
 import ./sketch { Ink }
 
 const unseen_warning = "This lift can't be seen from here. Press v to turn the head."
@@ -249,17 +250,6 @@ fn expect_pictures(frame: tui.Frame, app: App) {
   expect third == glyphs(diagram.fallen(goal, app.target, hold.camera(), third[0].size, third.size))
 }
 
-// The least and the most that a section's strands are too long by.
-fn error_range(hair: Hair, aim: Aim, section: Section) -> (Int, Int) {
-  goal = goal_of(aim).hair
-  var errors = List<Int>()
-  for strand, root in roots {
-    if root.section == section { errors.push(hair.lengths[strand] - goal.lengths[strand]) }
-  }
-
-  (errors.min() else panic("no hair"), errors.max() else panic("no hair"))
-}
-
 fn in_centimeters(millimeters: Int) -> Text { "{(F64(millimeters) / 10.0).to_fixed(1)} cm" }
 
 fn described(cut: Cut) -> Text {
@@ -284,18 +274,28 @@ fn expected_mirror(app: App) -> Cut? {
   (before, after) = (app.work.hair, app.work.hair.after(image))
   if after == before { return none }
   if app.aim is :no_target { return image }
-  (least, most) = error_range(before, app.aim, section)
-  if least >= 0 and most > 5 and error_range(after, app.aim, section).0 >= 0 { image } else { none }
+  goal = goal_of(app.aim).hair
+  (was, would_be) = (ruler.measure(before, goal, section), ruler.measure(after, goal, section))
+  if was.is_unfinished() and not would_be.is_overcut() { image } else { none }
 }
 
 // The verdicts are worked out here from the strands, and not by `judge`.
 fn expect_words(frame: tui.Frame, app: App) {
   screen = frame.text().words().list().join(" ")
+  goal = goal_of(app.aim).hair
   var unfinished = List<Section>(), overcut = List<Section>()
   for section in Section.all {
-    (least, most) = error_range(app.work.hair, app.aim, section)
-    if least < 0 { overcut.push(section) } else if most > 5 { unfinished.push(section) }
-    verdict = if least < 0 { "OVERCUT" } else if most > 5 { "+{in_centimeters(most)}" } else { "✓" }
+    errors = ruler.measure(app.work.hair, goal, section)
+    verdict = if errors.is_overcut() {
+      overcut.push(section)
+      "OVERCUT"
+    } else if errors.is_unfinished() {
+      unfinished.push(section)
+      "+{in_centimeters(errors.most)}"
+    } else {
+      "✓"
+    }
+
     expect screen.contains("{Int(section) + 1} {section.title} {verdict} ")
   }
 
@@ -318,7 +318,7 @@ fn expect_words(frame: tui.Frame, app: App) {
   expect screen.contains(unseen_warning) == (app.hold.line() is none and not overcut.has(section))
   expect screen.contains(steep_warning)
     == (app.hold.refusal() == :too_steep and not overcut.has(section))
-  (least, _) = error_range(app.work.hair.after(app.hold), app.aim, section)
+  least = ruler.measure(app.work.hair.after(app.hold), goal, section).least
   expect screen.contains("Cut no more here.") == overcut.has(section)
   expect screen.contains("Careful") == (least < 0 and not overcut.has(section))
   expect screen.contains(missed_warning) == (least >= 0 and plane.leaves_hair_beyond(app.hold))
