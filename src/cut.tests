@@ -2,6 +2,7 @@ import vectors { vec3 }
 import ./hair { Hair }
 import ./haircut { Haircut }
 import ./head { roots }
+import ./holds { for_every_hold }
 import ./plane { blade, is_too_steep }
 
 fn held_roots(cut: Cut) -> List<Root> { roots.filter(root => root.section == cut.section) }
@@ -125,14 +126,7 @@ test "the line is found as far out as it can be placed" {
 }
 
 test "the line is in the right place for every hold that the keys can reach" {
-  (section, view) = (each(Section.all), each(View.all))
-  for lift in 0..=180 by 15 {
-    for length in 5..=320 by 5 {
-      for tilt in -75..=75 by 5 {
-        expect_line_on_blade(Cut { section, view, lift, length, tilt })
-      }
-    }
-  }
+  for_every_hold(expect_line_on_blade)
 }
 
 fn expect_line_on_blade(cut: Cut) {
@@ -144,14 +138,7 @@ fn expect_line_on_blade(cut: Cut) {
 }
 
 test "just the right holds are refused, of all that the keys can reach" {
-  (section, view) = (each(Section.all), each(View.all))
-  for lift in 0..=180 by 15 {
-    for length in 5..=320 by 5 {
-      for tilt in -75..=75 by 5 {
-        expect_right_refusal(Cut { section, view, lift, length, tilt })
-      }
-    }
-  }
+  for_every_hold(expect_right_refusal)
 }
 
 fn expect_right_refusal(cut: Cut) {
@@ -232,16 +219,12 @@ fn twins(section: Section) -> List<(Size, Size)> {
 // cut. So a pair of cuts that keeps a new head even keeps any even hair so. The right side's holds
 // are all tried too, as the mirror images.
 test "a cut and its mirror image leave the sides even, for every hold that the keys can reach" {
-  (section, view) = (each(Section.left_side, Section.left_top), each(View.all))
-  lift = 15 * each(0..=12)
+  section = each(Section.left_side, Section.left_top)
   pairs = twins(section)
-  for length in 5..=320 by 5 {
-    for tilt in -75..=75 by 5 {
-      cut = Cut { section, view, lift, length, tilt }
-      image = cut.mirror() else panic("it has no mirror image")
-      lengths = Hair.uncut().after(cut).after(image).lengths
-      expect image.refusal() == cut.refusal() and image.mirror() == cut
-      expect pairs.all(((strand, twin)) => lengths[strand] == lengths[twin])
-    }
-  }
+  for_every_hold([section], cut => {
+    image = cut.mirror() else panic("it has no mirror image")
+    lengths = Hair.uncut().after(cut).after(image).lengths
+    expect image.refusal() == cut.refusal() and image.mirror() == cut
+    expect pairs.all(((strand, twin)) => lengths[strand] == lengths[twin])
+  })
 }

@@ -1,5 +1,5 @@
-import ./cut { View }
 import ./head { Section }
+import ./holds { for_every_hold }
 import ./plane
 
 // The height at which each strand of a section ends when it hangs.
@@ -49,13 +49,7 @@ test "the order of two cuts doesn't matter, and repeating one does nothing" (
 }
 
 test "just the right holds miss hair, of all that the keys can reach" {
-  (section, view, lift) = (each(Section.all), each(View.all), 15 * each(0..=12))
-  for length in 5..=320 by 5 {
-    for tilt in -75..=75 by 5 {
-      cut = Cut { section, view, lift, length, tilt }
-      expect misses_hair(cut) == plane.leaves_hair_beyond(cut)
-    }
-  }
+  for_every_hold(cut => { expect misses_hair(cut) == plane.leaves_hair_beyond(cut) })
 }
 
 test "a strand that grows beyond the line is cut if it curves across it" {

@@ -1,4 +1,5 @@
 import ./hairstyle { Hairstyle }
+import ./holds { for_every_hold }
 import ./practice { edited_pixie_text, pixie, pixie_text }
 
 test "a file has one step on each line, worded as on the board" {
@@ -85,16 +86,10 @@ test "the first bad line is the one that's reported, whatever is wrong further d
 }
 
 test "every hold that the keys can reach is read back from its words" {
-  (section, view) = (each(Section.all), each(View.all))
-  if section is :fringe and view is :back { return }
-  for lift in 0..=180 by 15 {
-    for length in 5..=320 by 5 {
-      for tilt in -75..=75 by 5 {
-        step = Cut { section, view, lift, length, tilt }
-        expect parse_step(words.summary(step)) == step
-      }
-    }
-  }
+  for_every_hold(step => {
+    if step.section is :fringe and step.view is :back { return }
+    expect parse_step(words.summary(step)) == step
+  })
 }
 
 test "each built-in style could be kept in a file" {
