@@ -1,46 +1,33 @@
 // A Session runs the view with no terminal.
+import extra/term_ui as ui
 import ./aim { Aim }
+import ./app { App }
 import ./cut { Cut }
+import ./diagram
 import ./drawing { Glyph, glyphs }
 import ./hair { Hair }
-import ./haircut { Haircut }
 import ./hairstyle { Hairstyle }
-import ./head { roots }
+import ./head { Section, roots }
 import ./keyboard {
   down, escape, keys_to_hold, left, page_down, page_up, right, shift_left, shift_right, shift_tab,
   steep_hold, up,
 }
 import ./lesson
+import ./lesson_file { FileStatus }
 import ./plane
 import ./practice { pixie, pixie_keys, pixie_text }
 import ./pupil
-import ./ruler
 import ./sketch { Ink }
+import ./true_board {
+  described, expect_true_boards, expected_mirror, goal_of, missed_warning, steep_warning,
+  unseen_warning,
+}
+import ./typing {
+  Move, Moves, app_after, draw, invented, panels, render, screen_after, suggested_row, typed,
+}
 
-const unseen_warning = "This lift can't be seen from here. Press v to turn the head."
 const unseen_notice = "Not cut: turn the head to see the lift."
-const steep_warning = "This line is too steep to cut at this length. Tilt it less."
 const steep_notice = "Not cut: the line is too steep."
-const missed_warning = "The line misses some hair that grows beyond it."
-
-fn draw(edit session: ui.Session, edit app: App, file: FileStatus? = none) -> tui.Frame {
-  session.render((edit provider) => with ui.View = edit provider { show(edit app, file) })
-}
-
-fn render(edit session: ui.Session, edit app: App, file: FileStatus? = none) -> Text {
-  draw(edit session, edit app, file).text()
-}
-
-// The state and the screen after these keys are typed on a standard terminal.
-fn typed(keys: Str, aim: Aim = :built_in(:bob)) -> (App, Text) {
-  var app = App.new(aim), session = ui.Session.new((80, 24))
-  session.send_keys(keys)
-  screen = render(edit session, edit app)
-  (app, screen)
-}
-
-fn app_after(keys: Str) -> App { typed(keys).0 }
-fn screen_after(keys: Str) -> Text { typed(keys).1 }
 
 test "the board opens with the nape hanging, and all of it fits" {
   screen = screen_after("")
@@ -223,121 +210,6 @@ test "choosing another section keeps the lift and the line" {
     == Cut { section: :crown, view: :back, lift: 15, length: 95, tilt: 5 }
 }
 
-// What's inside each of the boxes along the top of the screen.
-fn panels(frame: tui.Frame) -> List<List<List<Glyph>>> {
-  screen = glyphs(frame)
-  bottom = screen.find_where(row => row[0].char is '╰' | '└') else panic("there are no boxes")
-  var found = List<List<List<Glyph>>>(), start = 0
-  for column, glyph in screen[bottom] {
-    if glyph.char is '╰' | '└' { start = column + 1 }
-    if glyph.char is '╯' | '┘' {
-      found.push(screen[1..bottom].map(row => copy row[start..column]))
-    }
-  }
-
-  found
-}
-
-fn goal_of(aim: Aim) -> Haircut { Haircut.new(aim.steps() else panic("there's no target")) }
-
-fn expect_pictures(frame: tui.Frame, app: App) {
-  (hair, hold, goal) = (app.work.hair, app.hold, goal_of(app.aim).hair)
-  [held, falling, third] = panels(frame) else panic("there aren't three pictures")
-  expect frame.text().contains("Target: {app.aim.title()}")
-  expect held == glyphs(diagram.held(hair, app.target, hold, held[0].size, held.size))
-  expect falling
-    == glyphs(diagram.fallen(hair, app.target, hold.camera(), falling[0].size, falling.size, hold))
-  expect third == glyphs(diagram.fallen(goal, app.target, hold.camera(), third[0].size, third.size))
-}
-
-fn in_centimeters(millimeters: Int) -> Text { "{(F64(millimeters) / 10.0).to_fixed(1)} cm" }
-
-fn described(cut: Cut) -> Text {
-  tilt = if cut.tilt > 0 { "+{cut.tilt}" } else { "{cut.tilt}" }
-  "{cut.section.title}, {cut.view.name} view: lift {cut.lift}°, line at {in_centimeters(cut.length)}, tilt {tilt}°"
-}
-
-// The row below the one that says what's held.
-fn suggested_row(screen: Str) -> Text {
-  rows = screen.lines()
-  holding = rows.find_where(row => row.starts_with("Holding:")) else panic("nothing is held")
-  rows[holding + 1].trim_end()
-}
-
-// This goes by the sections' names and the strands, and not by `mirror` or `judge`.
-fn expected_mirror(app: App) -> Cut? {
-  last = try app.work.steps.last()
-  (side, some(part)) = last.section.title.cut(' ') else return none
-  title = "{if side == "Left" { "Right" } else { "Left" }} {part}"
-  section = Section.all.first_where(other => other.title == title) else panic("no {title}")
-  image = Cut { ..last, section, tilt: -last.tilt }
-  (before, after) = (app.work.hair, app.work.hair.after(image))
-  if after == before { return none }
-  if app.aim is :no_target { return image }
-  goal = goal_of(app.aim).hair
-  (was, would_be) = (ruler.measure(before, goal, section), ruler.measure(after, goal, section))
-  if was.is_unfinished() and not would_be.is_overcut() { image } else { none }
-}
-
-// The verdicts are worked out here from the strands, and not by `judge`.
-fn expect_words(frame: tui.Frame, app: App) {
-  screen = frame.text().words().list().join(" ")
-  goal = goal_of(app.aim).hair
-  var unfinished = List<Section>(), overcut = List<Section>()
-  for section in Section.all {
-    errors = ruler.measure(app.work.hair, goal, section)
-    verdict = if errors.is_overcut() {
-      overcut.push(section)
-      "OVERCUT"
-    } else if errors.is_unfinished() {
-      unfinished.push(section)
-      "+{in_centimeters(errors.most)}"
-    } else {
-      "✓"
-    }
-
-    expect screen.contains("{Int(section) + 1} {section.title} {verdict} ")
-  }
-
-  section = app.hold.section
-  highlighted = frame.runs().flat_map(runs => runs.filter(run => run.style.reverse))
-  expect highlighted.map(run => run.text) == ["{Int(section) + 1} {section.title}"]
-  expect screen.contains("Holding: {described(app.hold)}")
-
-  expect screen.contains("Every section matches") == (unfinished.is_empty() and overcut.is_empty())
-  expect screen.contains("Suggested:") == not unfinished.is_empty()
-  if expected_mirror(app) is some(image) {
-    expect suggested_row(frame.text()) == "Suggested: {described(image)} (mirror)"
-  } else if app.target?.suggest(app.work.hair) is some(step) {
-    expect suggested_row(frame.text()) == "Suggested: {described(step)}"
-    expect unfinished.has(step.section)
-  }
-
-  // The warning depends only on the hair and the hold, whatever else the board has to say.
-  expect screen.contains(app.notice)
-  expect screen.contains(unseen_warning) == (app.hold.line() is none and not overcut.has(section))
-  expect screen.contains(steep_warning)
-    == (app.hold.refusal() == :too_steep and not overcut.has(section))
-  least = ruler.measure(app.work.hair.after(app.hold), goal, section).least
-  expect screen.contains("Cut no more here.") == overcut.has(section)
-  expect screen.contains("Careful") == (least < 0 and not overcut.has(section))
-  expect screen.contains(missed_warning) == (least >= 0 and plane.leaves_hair_beyond(app.hold))
-  if least < 0 and not overcut.has(section) {
-    expect screen.contains("leave hair {in_centimeters(-least)} shorter")
-  }
-}
-
-// Types each of these in turn, and checks the whole board after each.
-fn expect_true_boards(aim: Aim, size: (Int, Int), moves: [Text]) {
-  var app = App.new(aim), session = ui.Session.new(size)
-  for keys in moves {
-    session.send_keys(keys)
-    frame = draw(edit session, edit app)
-    expect_pictures(frame, app)
-    expect_words(frame, app)
-  }
-}
-
 test "the board is true at each step of a lesson with one section overcut" {
   (style, mistake) = (each(Hairstyle.bob, Hairstyle.crop), each(0..8))
   var moves: List<Text> = [""]
@@ -346,27 +218,6 @@ test "the board is true at each step of a lesson with one section overcut" {
   }
 
   expect_true_boards(:built_in(style), (80, 24), moves + ["s", "u", "t"])
-}
-
-// Some of these are several keys, so that a short list of them gets somewhere.
-table Move     | keys: Text {
-  cut          | "\r"
-  follow       | "s\r"
-  suggested    | "s"
-  next_section | "\t"
-  fringe       | "4"
-  right_side   | "7"
-  left_top     | "6"
-  turn         | "v"
-  raise        | up.repeat(3)
-  lower        | down
-  shorter      | left
-  longer       | page_down
-  tilt         | ",,,"
-  tilt_back    | "."
-  undo         | "u"
-  next_style   | "t"
-  new_head     | "ny"
 }
 
 test "the board is true after any move from each of its warnings" {
@@ -378,8 +229,6 @@ test "the board is true after any move from each of its warnings" {
   )
   expect_true_boards(:built_in(:bob), (80, 24), [warned, each(Move.all).keys])
 }
-
-type Moves = List<Move> where it.size <= 24
 
 test "the board is true after any keys" (style: Hairstyle, is_large: Bool, moves: Moves) {
   size = if is_large { (131, 41) } else { (80, 24) }
@@ -473,12 +322,6 @@ test "t goes from a file's target around the built-in styles, and back even afte
   expect typed("t", house_pixie()).1.contains("Target: Blunt bob")
   expect typed("ttttt", house_pixie()).1.contains("Target: Layered crop")
   expect typed(each("tttttt", "tts\rnytttt"), house_pixie()).1 == typed("", house_pixie()).1
-}
-
-// Wherever this leaves the hair, it's a style that a trainer could have saved.
-fn invented(moves: Moves) -> Aim {
-  steps = app_after(moves.map(move => move.keys + "\r").join("")).work.steps
-  :from_file("Invented", lesson.parse(lesson.text(steps)))
 }
 
 test "the board is true for any file's target" (inventing: Moves, moves: Moves) {
