@@ -1,47 +1,20 @@
 // These tests run the real main on a simulated machine, with a disk and a terminal.
 import file_details
-import extra/tui
 import server/scenarios {
   CommandResult, HostProcess, becomes_true, main_host, read_file, remove_file, run_command,
-  set_disk_fault, start_command, wait, write_file,
+  set_disk_fault, wait, write_file,
 }
 import ./hairstyle { Hairstyle }
 import ./keyboard { ctrl_c, escape, left, page_up, right, up }
 import ./lesson
-import ./main
+import ./machine {
+  back_line, bottom_row, changed_reason, crown_line, exit_code_after, failure, nape_line,
+  on_empty_disk, open_board, pixie_file, press, screen, with_pixie,
+}
 import ./practice { edited_pixie_text, pixie, pixie_keys, pixie_text }
 import ./pupil
 
 with scenarios
-
-const pixie_file = "styles/House pixie.txt"
-
-fn with_pixie(scene: fn()) {
-  scenarios.run(main.main, autostart: false, files: [(pixie_file, pixie_text)], scene)
-}
-
-fn screen(board: HostProcess) -> Text {
-  var pane = tui.Pane.new(80, 24, 0)
-  _ = pane.push(board.terminal_output().bytes)
-  pane.frame(0).text()
-}
-
-// Types the keys, and waits for the screen to show the text.
-fn press(board: HostProcess, keys: Str, expected: Str) {
-  board.type_text(keys)
-  expect becomes_true(1s, () => screen(board).contains(expected))
-}
-
-fn open_board(arguments: Str) -> HostProcess {
-  board = start_command(arguments, has_piped_output: true, has_terminal: true)
-  press(board, "", "Holding:")
-  board
-}
-
-fn exit_code_after(board: HostProcess, keys: Str) -> Int? {
-  board.type_text(keys)
-  board.wait_for_exit(1s)
-}
 
 test "following a file's target gives the trainer's card, even if it was edited by hand" {
   with_pixie(() => {
@@ -76,10 +49,6 @@ test "a bad line is reported with what to correct, and its file is left as it wa
       expect (ended.stdout + ended.stderr).starts_with("haircut: {pixie_file}, line 5: {reason}")
     }
   })
-}
-
-fn failure(exit_code: Int, message: Str) -> CommandResult {
-  CommandResult { exit_code, stderr: "haircut: {message}\n" }
 }
 
 test "a target needs a file with steps, and no --style" {
@@ -134,7 +103,7 @@ test "a lesson has to be readable, and for --card it has to be there" {
 }
 
 test "a style is invented with no target, and its file has just its steps" {
-  with_pixie(() => {
+  on_empty_disk(() => {
     unused = open_board("--style none --lesson new.txt")
     expect exit_code_after(unused, "unyv{up}\rq") == 0 and read_file("new.txt") is none
 
@@ -147,11 +116,8 @@ test "a style is invented with no target, and its file has just its steps" {
   })
 }
 
-const nape_line = "Nape, back view: lift 0°, line at 8.0 cm, tilt 0°\n"
-const back_line = "Back, back view: lift 0°, line at 13.5 cm, tilt 0°\n"
-
 test "a lesson goes on after Ctrl-C, and its file follows an undo and a new head" {
-  with_pixie(() => {
+  on_empty_disk(() => {
     expect exit_code_after(open_board("--lesson mine.txt"), "s\rs\r{ctrl_c}") == 130
     expect read_file("mine.txt") == nape_line + back_line
 
@@ -197,7 +163,7 @@ fn unsaved_board() -> HostProcess {
 }
 
 test "a failed save shows beside any warning and notice, and q reports it after the card" {
-  with_pixie(() => {
+  on_empty_disk(() => {
     board = unsaved_board()
     press(board, "\r", "The scissors missed")
     for shown in ["NOT SAVED", "Nape is overcut by 1.0 cm. Cut no more here.", "q quit"] {
@@ -213,7 +179,7 @@ test "a failed save shows beside any warning and notice, and q reports it after 
 }
 
 test "q tries a failed save once more" {
-  with_pixie(() => {
+  on_empty_disk(() => {
     board = unsaved_board()
     write_file("later/other.txt", "")
     expect exit_code_after(board, "q") == 0
@@ -222,7 +188,7 @@ test "q tries a failed save once more" {
 }
 
 test "a failed save is made good by the next one" {
-  with_pixie(() => {
+  on_empty_disk(() => {
     write_file("mine.txt", nape_line)
     board = open_board("--lesson mine.txt")
     set_disk_fault(:full)
@@ -240,7 +206,7 @@ test "a failed save is made good by the next one" {
 }
 
 test "a signal doesn't lose the cut that's being saved" {
-  with_pixie(() => {
+  on_empty_disk(() => {
     board = open_board("--lesson mine.txt")
     set_disk_fault(:slow(1s))
     board.type_text("s\r")
@@ -251,7 +217,7 @@ test "a signal doesn't lose the cut that's being saved" {
 }
 
 test "however the program stops, the file holds one whole save" {
-  with_pixie(() => {
+  on_empty_disk(() => {
     write_file("mine.txt", nape_line)
     board = open_board("--lesson mine.txt")
     exit_code = simulate(() => {
@@ -270,7 +236,7 @@ test "however the program stops, the file holds one whole save" {
 }
 
 test "two boards that save one lesson at the same time leave one's steps, and the other says so" {
-  with_pixie(() => {
+  on_empty_disk(() => {
     (first, second) = (open_board("--lesson mine.txt"), open_board("--lesson mine.txt"))
     simulate(only: [], () => {
       first.type_text("s\rs\rq")
@@ -284,7 +250,7 @@ test "two boards that save one lesson at the same time leave one's steps, and th
 }
 
 test "q and Ctrl-C work in a terminal that's too small" {
-  with_pixie(() => {
+  on_empty_disk(() => {
     board = open_board("--lesson mine.txt")
     press(board, "s\r", "Nape ✓")
     board.resize(79, 24)
@@ -296,7 +262,7 @@ test "q and Ctrl-C work in a terminal that's too small" {
 }
 
 test "only the last step is mirrored, whether it's last by a cut, an undo or opening the lesson" {
-  with_pixie(() => {
+  on_empty_disk(() => {
     mirror_row = "Suggested: Left top, side view: lift 0°, line at 24.0 cm, tilt -10° (mirror)"
     board = open_board("--lesson mine.txt")
     press(board, "8{right.repeat(28)},,\r", mirror_row)
@@ -312,7 +278,7 @@ test "only the last step is mirrored, whether it's last by a cut, an undo or ope
 }
 
 test "a style is invented from side to side, and a mirrored cut is an ordinary step" {
-  with_pixie(() => {
+  on_empty_disk(() => {
     cut = "Left side, back view: lift 90°, line at 5.0 cm, tilt -15°"
     image = "Right side, back view: lift 90°, line at 5.0 cm, tilt +15°"
     board = open_board("--style none --lesson new.txt")
@@ -335,13 +301,8 @@ test "a style is invented from side to side, and a mirrored cut is an ordinary s
   })
 }
 
-const crown_line = "Crown, back view: lift 0°, line at 21.0 cm, tilt 0°\n"
-const changed_reason = "the file was changed by something else"
-
-fn bottom_row(board: HostProcess) -> Text { screen(board).lines()[23].trim_end() }
-
 test "a second board doesn't overwrite the first one's steps" {
-  with_pixie(() => {
+  on_empty_disk(() => {
     (first, second) = (open_board("--lesson two.txt"), open_board("--lesson two.txt"))
     expect exit_code_after(first, "s\rs\rs\rq") == 0
     press(second, "\r", "Nape +2.0 cm")
@@ -356,7 +317,7 @@ test "a second board doesn't overwrite the first one's steps" {
 }
 
 test "a lesson that's edited while it's open isn't saved until it's put back or deleted" {
-  with_pixie(() => {
+  on_empty_disk(() => {
     board = open_board("--lesson mine.txt")
     press(board, "s\r", "Nape ✓")
     edited = nape_line.replace("8.0", "9.0")
@@ -376,7 +337,7 @@ test "a lesson that's edited while it's open isn't saved until it's put back or 
 }
 
 test "a lesson that opened with blank lines and Windows line ends still saves" {
-  with_pixie(() => {
+  on_empty_disk(() => {
     write_file("mine.txt", each("", "\u{feff}") + "\r\n{nape_line.trim()}\r\n\r\n")
     expect exit_code_after(open_board("--lesson mine.txt"), "s\rq") == 0
     expect read_file("mine.txt") == nape_line + back_line
@@ -384,7 +345,7 @@ test "a lesson that opened with blank lines and Windows line ends still saves" {
 }
 
 test "a board's own save that failed partway isn't taken for someone else's change" {
-  with_pixie(() => {
+  on_empty_disk(() => {
     board = open_board("--lesson mine.txt")
     press(board, "s\r", "Nape ✓")
 
@@ -400,7 +361,7 @@ test "a board's own save that failed partway isn't taken for someone else's chan
 }
 
 test "someone else's change is kept even if it's what a failed save would have written" {
-  with_pixie(() => {
+  on_empty_disk(() => {
     board = open_board("--lesson mine.txt")
     set_disk_fault(:full)
     press(board, "s\r", "NOT SAVED")
@@ -412,7 +373,7 @@ test "someone else's change is kept even if it's what a failed save would have w
 }
 
 test "of two boards that make the same cut at the same time, only one has saved it" {
-  with_pixie(() => {
+  on_empty_disk(() => {
     boards = [open_board("--lesson mine.txt"), open_board("--lesson mine.txt")]
     simulate(only: [], () => {
       for board in boards { board.type_text("s\rs\rq") }
@@ -424,7 +385,7 @@ test "of two boards that make the same cut at the same time, only one has saved 
 }
 
 test "a lesson can be thrown away, in /dev/null" {
-  with_pixie(() => {
+  on_empty_disk(() => {
     expect exit_code_after(open_board("--lesson /dev/null"), "s\rs\rq") == 0
   })
 }
@@ -521,7 +482,7 @@ test "whatever two boards and an editor do, no work is overwritten, or lost with
   actions: Actions,
   exit: Exit,
 ) {
-  with_pixie(() => {
+  on_empty_disk(() => {
     var file: ModelFile? = if has_file { ModelFile { lengths: [95], blank_lines: 1 } } else { none }
     if file is some(first) { write_file("shared.txt", first.text()) }
     var boards = Seat.all.map(_ => open_model_board(file)), before_edit = copy file
@@ -568,7 +529,7 @@ fn open_crop() -> HostProcess {
 fn lines_in_crop() -> Int? { read_file("crop.txt")?.lines().size }
 
 test "u asks before it takes a saved step out of the file, and only until I say yes" {
-  with_pixie(() => {
+  on_empty_disk(() => {
     board = open_crop()
     saved = read_file("crop.txt")
     press(board, "u".repeat(8), undo_question)
@@ -590,7 +551,7 @@ test "u asks before it takes a saved step out of the file, and only until I say 
 }
 
 test "u doesn't ask about my own cut, even after a new head" {
-  with_pixie(() => {
+  on_empty_disk(() => {
     board = open_crop()
     press(board, "{left}\r", "Fringe is overcut by 0.5 cm.")
     expect lines_in_crop() == 9
@@ -616,7 +577,7 @@ test "u never asks without a lesson, even if the target is a file" {
 }
 
 test "a file's step may miss a row, and its board and its card say so" {
-  with_pixie(() => {
+  on_empty_disk(() => {
     warning = "The line misses some hair that grows beyond it."
     write_file("short.txt", "Fringe, side view: lift 0°, line at 3.0 cm, tilt 0°\n")
     board = open_board("--target short.txt")
@@ -630,7 +591,7 @@ test "a file's step may miss a row, and its board and its card say so" {
 }
 
 test "Ctrl-C prints the card of a lesson that can't be saved, and says why" {
-  with_pixie(() => {
+  on_empty_disk(() => {
     board = open_board("--lesson later/m.txt")
     expect exit_code_after(board, "s\r{ctrl_c}") == 130
     expect board.stdout().starts_with("TEACHING CARD: Blunt bob, 1 step\n")
@@ -640,7 +601,7 @@ test "Ctrl-C prints the card of a lesson that can't be saved, and says why" {
 }
 
 test "Ctrl-C tries a failed save once more, and prints nothing if that works" {
-  with_pixie(() => {
+  on_empty_disk(() => {
     board = open_board("--lesson later/m.txt")
     press(board, "s\r", "NOT SAVED")
     write_file("later/other.txt", "")
@@ -661,7 +622,7 @@ test "Ctrl-C reports an unsaved lesson at the question before an undo, or in a s
 }
 
 test "a signal leaves an unsaved lesson as it is, and prints nothing" {
-  with_pixie(() => {
+  on_empty_disk(() => {
     board = unsaved_board()
     write_file("later/other.txt", "")
     board.signal(each(:term, :hup))
@@ -671,7 +632,7 @@ test "a signal leaves an unsaved lesson as it is, and prints nothing" {
 }
 
 test "text after a good tilt is reported as that, and a bad tilt still is too" {
-  with_pixie(() => {
+  on_empty_disk(() => {
     more = "there's more after the tilt, which may be invisible. End the line there."
     bad_tilt = "this tilt can't be held. Use -75° to +75°, in steps of 5°."
     start = "Right side, back view: lift 90°, line at 5.0 cm, tilt "
@@ -693,7 +654,7 @@ test "text after a good tilt is reported as that, and a bad tilt still is too" {
 }
 
 test "a lesson doesn't keep its target" {
-  with_pixie(() => {
+  on_empty_disk(() => {
     expect exit_code_after(open_board("--style crop --lesson ana.txt"), "s\r".repeat(8) + "q") == 0
     as_bob = run_command("--lesson ana.txt --card").stdout
     expect as_bob.starts_with("TEACHING CARD: Blunt bob, 8 steps\n")
@@ -705,7 +666,7 @@ test "a lesson doesn't keep its target" {
 }
 
 test "a mistake in the options is reported first, then the target's, and then the lesson's" {
-  with_pixie(() => {
+  on_empty_disk(() => {
     write_file("bad.txt", "Temple\n")
     write_file("mine.txt", "\nnape, side view: lift 0°, line at 8.0 cm, tilt 0°\n")
     options = run_command("--lesson mine.txt --target bad.txt --card --style bob")
@@ -723,7 +684,7 @@ test "a mistake in the options is reported first, then the target's, and then th
 }
 
 test "a file that's cut short is accepted if what's left is a good step" {
-  with_pixie(() => {
+  on_empty_disk(() => {
     start = "Nape, back view: lift 0°, line at 8.0 cm, tilt -"
     write_file("own.txt", "{start}5")
     card = run_command("--target own.txt --card")
@@ -736,7 +697,7 @@ test "a file that's cut short is accepted if what's left is a good step" {
 }
 
 test "q reports an unsaved lesson that has no steps, and prints no card" {
-  with_pixie(() => {
+  on_empty_disk(() => {
     write_file("mine.txt", nape_line)
     board = open_board("--lesson mine.txt")
     write_file("mine.txt", nape_line + "\n")
@@ -750,7 +711,7 @@ test "q reports an unsaved lesson that has no steps, and prints no card" {
 }
 
 test "someone else's change goes unreported if there's nothing to save" {
-  with_pixie(() => {
+  on_empty_disk(() => {
     write_file("mine.txt", nape_line)
     board = open_board("--lesson mine.txt")
     write_file("mine.txt", nape_line + "\n")
@@ -764,7 +725,7 @@ test "someone else's change goes unreported if there's nothing to save" {
 }
 
 test "a save goes through a link, and keeps the file's permissions" {
-  with_pixie(() => {
+  on_empty_disk(() => {
     owner_only = 0o600
     write_file("real.txt", nape_line)
     main_host().run_function(() => {
@@ -782,7 +743,7 @@ test "a save goes through a link, and keeps the file's permissions" {
 }
 
 test "the card goes by the last target that was chosen" {
-  with_pixie(() => {
+  on_empty_disk(() => {
     board = open_board("")
     press(board, "5\r", "Left side is overcut by 5.5 cm.")
     expect exit_code_after(board, "ttttq") == 0
