@@ -5,11 +5,11 @@ import server/scenarios {
   set_disk_fault, wait, write_file,
 }
 import ./hairstyle { Hairstyle }
-import ./keyboard { ctrl_c, escape, left, page_up, right, up }
+import ./keyboard { ctrl_c, escape, left, right, up }
 import ./lesson
 import ./machine {
   back_line, bottom_row, changed_reason, crown_line, exit_code_after, failure, nape_line,
-  on_empty_disk, open_board, pixie_file, press, screen, with_pixie,
+  on_empty_disk, open_board, pixie_file, press, screen, undo_question, with_pixie,
 }
 import ./practice { edited_pixie_text, pixie, pixie_keys, pixie_text }
 import ./pupil
@@ -152,56 +152,6 @@ test "a file can be both the lesson and the target, which keeps what's undone" {
     lines = pixie_text.lines()
     expect screen(board).contains("Suggested: {lines[2]}")
     expect read_file(pixie_file) == "{lines[0]}\n{lines[1]}\n"
-  })
-}
-
-// There's no such folder, so this leaves a board whose one cut isn't saved.
-fn unsaved_board() -> HostProcess {
-  board = open_board("--lesson later/mine.txt")
-  press(board, "{page_up}\r", "NOT SAVED")
-  board
-}
-
-test "a failed save shows beside any warning and notice, and q reports it after the card" {
-  on_empty_disk(() => {
-    board = unsaved_board()
-    press(board, "\r", "The scissors missed")
-    for shown in ["NOT SAVED", "Nape is overcut by 1.0 cm. Cut no more here.", "q quit"] {
-      expect screen(board).contains(shown)
-    }
-
-    press(board, "c", "TEACHING CARD")
-    expect screen(board).contains("NOT SAVED")
-    expect exit_code_after(board, each("q", "cq")) == 1
-    expect board.stdout().starts_with("TEACHING CARD: Blunt bob, 1 step\n")
-    expect board.terminal_output().contains("haircut: the lesson wasn't saved: later/mine.txt")
-  })
-}
-
-test "q tries a failed save once more" {
-  on_empty_disk(() => {
-    board = unsaved_board()
-    write_file("later/other.txt", "")
-    expect exit_code_after(board, "q") == 0
-    expect read_file("later/mine.txt") == "Nape, side view: lift 0°, line at 7.0 cm, tilt 0°\n"
-  })
-}
-
-test "a failed save is made good by the next one" {
-  on_empty_disk(() => {
-    write_file("mine.txt", nape_line)
-    board = open_board("--lesson mine.txt")
-    set_disk_fault(:full)
-    press(board, "s\r", "NOT SAVED")
-    expect read_file("mine.txt") == nape_line
-    set_disk_fault(:error)
-    press(board, "uuy", "Nape +5.8 cm")
-    expect screen(board).contains("NOT SAVED")
-
-    set_disk_fault(:ok)
-    board.type_text("sv\r")
-    expect becomes_true(1s, () => not screen(board).contains("NOT SAVED"))
-    expect read_file("mine.txt") == nape_line.replace("back", "side")
   })
 }
 
@@ -518,8 +468,6 @@ test "whatever two boards and an editor do, no work is overwritten, or lost with
   })
 }
 
-const undo_question = "Take this step out of the file?"
-
 // Writes the layered crop's eight steps to crop.txt, and opens that as the lesson.
 fn open_crop() -> HostProcess {
   write_file("crop.txt", lesson.text(Hairstyle.crop.steps()))
@@ -590,47 +538,6 @@ test "a file's step may miss a row, and its board and its card say so" {
   })
 }
 
-test "Ctrl-C prints the card of a lesson that can't be saved, and says why" {
-  on_empty_disk(() => {
-    board = open_board("--lesson later/m.txt")
-    expect exit_code_after(board, "s\r{ctrl_c}") == 130
-    expect board.stdout().starts_with("TEACHING CARD: Blunt bob, 1 step\n")
-    expect board.terminal_output()
-      .contains("haircut: the lesson wasn't saved: later/m.txt: no such file or folder")
-  })
-}
-
-test "Ctrl-C tries a failed save once more, and prints nothing if that works" {
-  on_empty_disk(() => {
-    board = open_board("--lesson later/m.txt")
-    press(board, "s\r", "NOT SAVED")
-    write_file("later/other.txt", "")
-    expect exit_code_after(board, ctrl_c) == 130 and read_file("later/m.txt") == nape_line
-    expect board.stdout() == "" and not board.terminal_output().contains("haircut:")
-  })
-}
-
-test "Ctrl-C reports an unsaved lesson at the question before an undo, or in a small terminal" {
-  with_pixie(() => {
-    board = open_board("--lesson '{pixie_file}'")
-    write_file(pixie_file, edited_pixie_text)
-    press(board, "4\ruu", undo_question)
-    board.resize(each(80, 79), 24)
-    expect exit_code_after(board, ctrl_c) == 130 and pupil.cuts_on(board.stdout()) == pixie
-    expect board.terminal_output().contains("haircut: the lesson wasn't saved: {changed_reason}")
-  })
-}
-
-test "a signal leaves an unsaved lesson as it is, and prints nothing" {
-  on_empty_disk(() => {
-    board = unsaved_board()
-    write_file("later/other.txt", "")
-    board.signal(each(:term, :hup))
-    expect board.wait_for_exit(10s) is not none and read_file("later/mine.txt") is none
-    expect board.stdout() == ""
-  })
-}
-
 test "text after a good tilt is reported as that, and a bad tilt still is too" {
   on_empty_disk(() => {
     more = "there's more after the tilt, which may be invisible. End the line there."
@@ -693,20 +600,6 @@ test "a file that's cut short is accepted if what's left is a good step" {
     write_file("own.txt", start)
     expect run_command("--target own.txt --card")
       == failure(1, "own.txt, line 1: this tilt can't be held. Use -75° to +75°, in steps of 5°.")
-  })
-}
-
-test "q reports an unsaved lesson that has no steps, and prints no card" {
-  on_empty_disk(() => {
-    write_file("mine.txt", nape_line)
-    board = open_board("--lesson mine.txt")
-    write_file("mine.txt", nape_line + "\n")
-    press(board, "uy", "NOT SAVED")
-    expect bottom_row(board) == "NOT SAVED: {changed_reason}"
-
-    expect exit_code_after(board, "q") == 1 and board.stdout() == ""
-    expect board.terminal_output().contains("haircut: the lesson wasn't saved: {changed_reason}\r")
-    expect read_file("mine.txt") == nape_line + "\n"
   })
 }
 

@@ -8,10 +8,11 @@ pub const pixie_file = "styles/House pixie.txt"
 
 // The bob's first three steps, which `s` and Enter make, as a file has them.
 pub const nape_line = "Nape, back view: lift 0°, line at 8.0 cm, tilt 0°\n"
-
 pub const back_line = "Back, back view: lift 0°, line at 13.5 cm, tilt 0°\n"
 pub const crown_line = "Crown, back view: lift 0°, line at 21.0 cm, tilt 0°\n"
+
 pub const changed_reason = "the file was changed by something else"
+pub const undo_question = "Take this step out of the file?"
 
 pub fn on_empty_disk(scene: fn()) { scenarios.run(main.main, autostart: false, scene) }
 
