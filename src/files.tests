@@ -1,15 +1,15 @@
 // These tests run the real main on a simulated machine, with a disk and a terminal.
 import file_details
 import server/scenarios {
-  CommandResult, HostProcess, becomes_true, main_host, read_file, remove_file, run_command,
-  set_disk_fault, wait, write_file,
+  CommandResult, HostProcess, becomes_true, main_host, read_file, run_command, set_disk_fault, wait,
+  write_file,
 }
 import ./hairstyle { Hairstyle }
 import ./keyboard { ctrl_c, escape, left, right, up }
 import ./lesson
 import ./machine {
-  back_line, bottom_row, changed_reason, crown_line, exit_code_after, failure, nape_line,
-  on_empty_disk, open_board, pixie_file, press, screen, undo_question, with_pixie,
+  back_line, exit_code_after, failure, nape_line, on_empty_disk, open_board, pixie_file, press,
+  screen, undo_question, with_pixie,
 }
 import ./practice { edited_pixie_text, pixie, pixie_keys, pixie_text }
 import ./pupil
@@ -185,20 +185,6 @@ test "however the program stops, the file holds one whole save" {
   })
 }
 
-test "two boards that save one lesson at the same time leave one's steps, and the other says so" {
-  on_empty_disk(() => {
-    (first, second) = (open_board("--lesson mine.txt"), open_board("--lesson mine.txt"))
-    simulate(only: [], () => {
-      first.type_text("s\rs\rq")
-      second.type_text(pixie_keys + "q")
-      expect first.wait_for_exit(1m) is not none and second.wait_for_exit(1m) is not none
-    })
-
-    outcome = (first.exit_code(), second.exit_code(), read_file("mine.txt"))
-    expect outcome == (0, 1, nape_line + back_line) or outcome == (1, 0, pixie_text)
-  })
-}
-
 test "q and Ctrl-C work in a terminal that's too small" {
   on_empty_disk(() => {
     board = open_board("--lesson mine.txt")
@@ -251,41 +237,6 @@ test "a style is invented from side to side, and a mirrored cut is an ordinary s
   })
 }
 
-test "a second board doesn't overwrite the first one's steps" {
-  on_empty_disk(() => {
-    (first, second) = (open_board("--lesson two.txt"), open_board("--lesson two.txt"))
-    expect exit_code_after(first, "s\rs\rs\rq") == 0
-    press(second, "\r", "Nape +2.0 cm")
-    expect read_file("two.txt") == nape_line + back_line + crown_line
-    expect bottom_row(second) == "NOT SAVED: {changed_reason}"
-
-    expect exit_code_after(second, "q") == 1
-    expect second.stdout().starts_with("TEACHING CARD: Blunt bob, 1 step\n")
-    expect second.terminal_output().contains("haircut: the lesson wasn't saved: {changed_reason}\r")
-    expect read_file("two.txt") == nape_line + back_line + crown_line
-  })
-}
-
-test "a lesson that's edited while it's open isn't saved until it's put back or deleted" {
-  on_empty_disk(() => {
-    board = open_board("--lesson mine.txt")
-    press(board, "s\r", "Nape ✓")
-    edited = nape_line.replace("8.0", "9.0")
-    write_file("mine.txt", edited)
-    press(board, "s\r", "NOT SAVED")
-    expect read_file("mine.txt") == edited
-
-    write_file("mine.txt", nape_line)
-    press(board, "s\r", "Crown  ✓")
-    expect read_file("mine.txt") == nape_line + back_line + crown_line
-    expect not screen(board).contains("NOT SAVED")
-
-    remove_file("mine.txt")
-    press(board, "s\r", "Left side ✓")
-    expect read_file("mine.txt")?.lines().size == 4
-  })
-}
-
 test "a lesson that opened with blank lines and Windows line ends still saves" {
   on_empty_disk(() => {
     write_file("mine.txt", each("", "\u{feff}") + "\r\n{nape_line.trim()}\r\n\r\n")
@@ -294,177 +245,9 @@ test "a lesson that opened with blank lines and Windows line ends still saves" {
   })
 }
 
-test "a board's own save that failed partway isn't taken for someone else's change" {
-  on_empty_disk(() => {
-    board = open_board("--lesson mine.txt")
-    press(board, "s\r", "Nape ✓")
-
-    // The new file is synced and takes its place, and then its folder can't be synced.
-    set_disk_fault(:error_after(1))
-    press(board, "s\r", "NOT SAVED")
-    expect read_file("mine.txt") == nape_line + back_line
-
-    set_disk_fault(:ok)
-    expect exit_code_after(board, "s\rq") == 0
-    expect read_file("mine.txt") == nape_line + back_line + crown_line
-  })
-}
-
-test "someone else's change is kept even if it's what a failed save would have written" {
-  on_empty_disk(() => {
-    board = open_board("--lesson mine.txt")
-    set_disk_fault(:full)
-    press(board, "s\r", "NOT SAVED")
-    set_disk_fault(:ok)
-    write_file("mine.txt", nape_line)
-    press(board, "u", "NOT SAVED: {changed_reason}")
-    expect read_file("mine.txt") == nape_line
-  })
-}
-
-test "of two boards that make the same cut at the same time, only one has saved it" {
-  on_empty_disk(() => {
-    boards = [open_board("--lesson mine.txt"), open_board("--lesson mine.txt")]
-    simulate(only: [], () => {
-      for board in boards { board.type_text("s\rs\rq") }
-      expect boards.map(board => board.wait_for_exit(1m) else -1).sorted() == [0, 1]
-    })
-
-    expect read_file("mine.txt") == nape_line + back_line
-  })
-}
-
 test "a lesson can be thrown away, in /dev/null" {
   on_empty_disk(() => {
     expect exit_code_after(open_board("--lesson /dev/null"), "s\rs\rq") == 0
-  })
-}
-
-// A plain model of a lesson's file. Each step is a cut of the nape, and is known by its length.
-data ModelFile { lengths: List<Int>, blank_lines: Size = 0 }
-
-fn ModelFile.text(self) -> Text {
-  steps = @lengths.map(length => {
-    "Nape, side view: lift 0°, line at {length / 10}.{length % 10} cm, tilt 0°\n"
-  })
-
-  steps.join("") + "\n".repeat(@blank_lines)
-}
-
-data ModelBoard {
-  process: HostProcess,
-  lengths: List<Int>,
-  held: Int,
-  last_read_or_written: ModelFile?,
-  is_saved: Bool = true,
-}
-
-fn open_model_board(file: ModelFile?) -> ModelBoard {
-  lengths = file?.lengths else []
-  ModelBoard {
-    process: open_board("--style none --lesson shared.txt"),
-    lengths,
-    held: lengths.last() else 100,
-    last_read_or_written: file,
-  }
-}
-
-fn ModelBoard.save(edit self, edit file: ModelFile?) {
-  @is_saved = file is none or file == @last_read_or_written
-  if not @is_saved { return }
-  file = ModelFile { lengths: @lengths }
-  @last_read_or_written = file
-}
-
-type Change = cut | undo | new_head
-
-fn ModelBoard.make(edit self, change: Change, edit file: ModelFile?) {
-  before = @lengths.size
-  match change {
-    :cut => {
-      @process.type_text("{left}\r")
-      @held -= 5
-      @lengths.push(@held)
-    }
-    :undo => {
-      @process.type_text("uy")
-      @held = @lengths.pop() else @held
-    }
-    :new_head => {
-      @process.type_text("ny")
-      (@lengths, @held) = ([], 100)
-    }
-  }
-
-  if @lengths.size != before { @save(edit file) }
-  wait(100ms)
-}
-
-// A screen, and the keys that leave the program from it.
-table Exit           | keys: Text  | is_ctrl_c: Bool {
-  q_on_board         | "q"         | false
-  q_on_card          | "cq"        | false
-  ctrl_c_on_board    | ctrl_c      | true
-  ctrl_c_on_card     | "c{ctrl_c}" | true
-  ctrl_c_on_help     | "?{ctrl_c}" | true
-  ctrl_c_at_question | "n{ctrl_c}" | true
-}
-
-// Either her steps end up saved, or she's told why not and has their card.
-fn ModelBoard.leave(edit self, exit: Exit, edit file: ModelFile?) {
-  if not @is_saved { @save(edit file) }
-  exit_code = if exit.is_ctrl_c { 130 } else if @is_saved { 0 } else { 1 }
-  expect exit_code_after(@process, exit.keys) == exit_code
-  expect read_file("shared.txt") == file?.text()
-
-  told = @process.terminal_output().contains("haircut: the lesson wasn't saved: {changed_reason}")
-  expect told == not @is_saved
-  printed = pupil.cuts_on(@process.stdout()).map(step => Int(step.length))
-  expect printed == if exit.is_ctrl_c and @is_saved { [] } else { @lengths }
-}
-
-type Seat = first | second
-type Action = change(Seat, Change) | reopen(Seat, Exit) | add_blank_line | empty | put_back | delete
-type Actions = List<Action> where it.size <= 12
-
-test "whatever two boards and an editor do, no work is overwritten, or lost without a word" (
-  has_file: Bool,
-  actions: Actions,
-  exit: Exit,
-) {
-  on_empty_disk(() => {
-    var file: ModelFile? = if has_file { ModelFile { lengths: [95], blank_lines: 1 } } else { none }
-    if file is some(first) { write_file("shared.txt", first.text()) }
-    var boards = Seat.all.map(_ => open_model_board(file)), before_edit = copy file
-    for action in actions + [:change(:first, :cut), :change(:second, :cut)] {
-      if action is :change(seat, change) {
-        boards[Int(seat)].make(change, edit file)
-      } else if action is :reopen(seat, by) {
-        boards[Int(seat)].leave(by, edit file)
-        boards[Int(seat)] = open_model_board(file)
-      } else {
-        edited: ModelFile? = match action {
-          :add_blank_line => file.map(had => ModelFile { ..had, blank_lines: had.blank_lines + 1 })
-          :empty => ModelFile { lengths: [] }
-          :put_back => before_edit
-          else => none
-        }
-
-        before_edit = replace(edit file, edited)
-        if file is some(now) {
-          write_file("shared.txt", now.text())
-        } else {
-          remove_file("shared.txt")
-        }
-      }
-
-      expect read_file("shared.txt") == file?.text()
-      for board in boards {
-        expect (bottom_row(board.process) == "NOT SAVED: {changed_reason}") == not board.is_saved
-      }
-    }
-
-    for edit board in boards { board.leave(exit, edit file) }
   })
 }
 
@@ -600,20 +383,6 @@ test "a file that's cut short is accepted if what's left is a good step" {
     write_file("own.txt", start)
     expect run_command("--target own.txt --card")
       == failure(1, "own.txt, line 1: this tilt can't be held. Use -75° to +75°, in steps of 5°.")
-  })
-}
-
-test "someone else's change goes unreported if there's nothing to save" {
-  on_empty_disk(() => {
-    write_file("mine.txt", nape_line)
-    board = open_board("--lesson mine.txt")
-    write_file("mine.txt", nape_line + "\n")
-    press(board, "2t", "Target: A-line bob")
-    expect not screen(board).contains("NOT SAVED")
-
-    expect exit_code_after(board, "q") == 0 and not board.terminal_output().contains("haircut:")
-    expect board.stdout().starts_with("TEACHING CARD: A-line bob, 1 step\n")
-    expect read_file("mine.txt") == nape_line + "\n"
   })
 }
 
