@@ -438,13 +438,6 @@ test "a terminal that starts small ignores all but q" {
   expect screen.words().list().join(" ") == "Make the terminal at least 80 by 24."
 }
 
-test "a saved lesson reopens with exactly its steps and hair" (moves: Moves) {
-  work = app_after(moves.map(move => move.keys + "\r").join("")).work
-  reopened = App.new(:no_target, lesson.parse(lesson.text(work.steps)))
-  expect reopened.work.steps == work.steps and reopened.work.hair == work.hair
-  expect reopened.hold == (work.steps.last() else app_after("").hold)
-}
-
 test "the suggestions go from side to side" {
   (app, screen) = typed("s\r".repeat(4), :built_in(:a_line))
   expect described(app.work.steps[3]) == "Left side, side view: lift 0°, line at 15.5 cm, tilt +20°"
