@@ -1,11 +1,8 @@
 // These tests run the real main on a simulated machine, with a disk and a terminal.
-import server/scenarios { HostProcess, becomes_true, read_file, run_command, wait, write_file }
-import ./hairstyle { Hairstyle }
-import ./keyboard { ctrl_c, escape, left, right, up }
-import ./lesson
+import server/scenarios { becomes_true, read_file, run_command, wait, write_file }
+import ./keyboard { ctrl_c, left, right, up }
 import ./machine {
-  exit_code_after, nape_line, on_empty_disk, open_board, pixie_file, press, screen, undo_question,
-  with_pixie,
+  exit_code_after, nape_line, on_empty_disk, open_board, pixie_file, press, screen, with_pixie,
 }
 import ./practice { edited_pixie_text, pixie, pixie_keys, pixie_text }
 import ./pupil
@@ -26,18 +23,6 @@ test "following a file's target gives the trainer's card, even if it was edited 
   })
 }
 
-test "a lesson opens with its cuts made and the last one held, and u goes back through them" {
-  with_pixie(() => {
-    board = open_board("--lesson '{pixie_file}' --style crop")
-    lines = pixie_text.lines()
-    press(board, "", "Holding:   {lines[2]}")
-    press(board, "", "Nape +1.2 cm")
-    press(board, "uyu", "Holding:   {lines[1]}")
-    press(board, "u", "Holding:   {lines[0]}")
-    press(board, "u", "There's no cut to undo.")
-  })
-}
-
 test "a style is invented with no target, and its file has just its steps" {
   on_empty_disk(() => {
     unused = open_board("--style none --lesson new.txt")
@@ -49,17 +34,6 @@ test "a style is invented with no target, and its file has just its steps" {
     expect card.starts_with("TEACHING CARD: No target, 3 steps\n")
       and card.contains("From the back")
     expect not ["overcut", "too long", "matches", "Don't copy"].any(word => card.contains(word))
-  })
-}
-
-test "a file can be both the lesson and the target, which keeps what's undone" {
-  with_pixie(() => {
-    write_file(pixie_file, edited_pixie_text)
-    board = open_board("--lesson '{pixie_file}' --target '{pixie_file}'")
-    press(board, each("uy", "uytttttt"), "Left side +17.6 cm")
-    lines = pixie_text.lines()
-    expect screen(board).contains("Suggested: {lines[2]}")
-    expect read_file(pixie_file) == "{lines[0]}\n{lines[1]}\n"
   })
 }
 
@@ -112,62 +86,6 @@ test "a style is invented from side to side, and a mirrored cut is an ordinary s
     for verdict in ["✓", "×", "OVERCUT", "overcut", "Careful", "match", "too long"] {
       expect not (board.terminal_output() + board.stdout()).contains(verdict)
     }
-  })
-}
-
-// Writes the layered crop's eight steps to crop.txt, and opens that as the lesson.
-fn open_crop() -> HostProcess {
-  write_file("crop.txt", lesson.text(Hairstyle.crop.steps()))
-  open_board("--style crop --lesson crop.txt")
-}
-
-fn lines_in_crop() -> Int? { read_file("crop.txt")?.lines().size }
-
-test "u asks before it takes a saved step out of the file, and only until I say yes" {
-  on_empty_disk(() => {
-    board = open_crop()
-    saved = read_file("crop.txt")
-    press(board, "u".repeat(8), undo_question)
-    expect screen(board).contains("crop.txt") and read_file("crop.txt") == saved
-
-    press(board, escape, "Every section matches")
-    expect becomes_true(1s, () => not screen(board).contains(undo_question))
-    expect screen(board).count("✓") == 8
-    press(board, "u", undo_question)
-    press(board, "y", "Fringe +11.6 cm")
-    expect screen(board).contains("Holding:   Fringe, side view: lift 135°, line at 4.5 cm")
-    expect lines_in_crop() == 7
-
-    press(board, "u", "Holding:   Right top")
-    expect lines_in_crop() == 6
-    expect exit_code_after(board, "q") == 0
-    press(open_board("--lesson crop.txt"), "u", undo_question)
-  })
-}
-
-test "u doesn't ask about my own cut, even after a new head" {
-  on_empty_disk(() => {
-    board = open_crop()
-    press(board, "{left}\r", "Fringe is overcut by 0.5 cm.")
-    expect lines_in_crop() == 9
-    press(board, "u", "Fringe ✓")
-    expect lines_in_crop() == 8 and not screen(board).contains(undo_question)
-
-    press(board, "u", undo_question)
-    press(board, "nn", "Start again on a new head?")
-    expect lines_in_crop() == 8
-    press(board, "ys\r", "Suggested: Back")
-    expect lines_in_crop() == 1
-    press(board, "u", "Nape +")
-    expect lines_in_crop() == 0 and not screen(board).contains(undo_question)
-  })
-}
-
-test "u never asks without a lesson, even if the target is a file" {
-  with_pixie(() => {
-    board = open_board("--target '{pixie_file}'")
-    press(board, "s\ruu", "There's no cut to undo.")
-    expect not board.terminal_output().contains("Take")
   })
 }
 

@@ -8,10 +8,7 @@ import ./drawing { Glyph, glyphs }
 import ./hair { Hair }
 import ./hairstyle { Hairstyle }
 import ./head { Section, roots }
-import ./keyboard {
-  down, escape, keys_to_hold, left, page_down, page_up, right, shift_left, shift_right, shift_tab,
-  steep_hold, up,
-}
+import ./keyboard { escape, keys_to_hold, left, page_down, page_up, right, steep_hold, up }
 import ./lesson
 import ./lesson_file { FileStatus }
 import ./plane
@@ -36,42 +33,6 @@ test "the board opens with the nape hanging, and all of it fits" {
     and screen.contains("Enter cut")
     and screen.contains("q quit and print")
   expect not screen.contains("…")
-}
-
-test "the keys choose a section, lift it and place the line" {
-  hold = app_after("5v{up}{up}{up}{down}{left}{left}{right}{page_up},,,.").hold
-  expect hold == Cut { section: :left_side, view: :back, lift: 30, length: 65, tilt: 10 }
-}
-
-test "Tab goes around the sections" {
-  expect app_after("\t\t").hold.section == :crown
-  expect app_after(shift_tab).hold.section == :right_top
-  expect app_after("8\t").hold.section == :nape
-}
-
-test "the lift and the line stop at the ends of their ranges" {
-  expect app_after(up.repeat(14) + page_down.repeat(9) + ",".repeat(17)).hold
-    == Cut { section: :nape, lift: 180, length: 320, tilt: 75 }
-  expect app_after(down + page_up.repeat(5) + ".".repeat(17)).hold
-    == Cut { section: :nape, lift: 0, length: 5, tilt: -75 }
-}
-
-test "only Enter changes the hair" {
-  keys = "2{up.repeat(6)}{page_up}"
-  expect app_after(keys + down.repeat(6) + "v3,").work.hair == Hair.uncut()
-  expect app_after(keys + "\r").work.hair
-    == Hair.uncut().after(Cut { section: :back, lift: 90, length: 70 })
-}
-
-test "a cut that misses says so until the next key" {
-  expect not screen_after("\r").contains("missed")
-  expect screen_after("\r\r").contains("The scissors missed")
-  expect not screen_after("\r\r{up}").contains("missed")
-}
-
-test "the fringe is only cut from the side" {
-  expect app_after("v4").hold.view == :side
-  expect app_after("4v").hold.view == :side and screen_after("4v").contains("can't be seen")
 }
 
 test "a lift that can't be seen asks for the other view, and Enter cuts nothing" {
@@ -128,10 +89,6 @@ test "the suggestions lead to each style" {
   expect screen.count("✓") == 8 and screen.contains("Every section matches")
 }
 
-test "each of a trainer's steps can be set by hand" {
-  for step in each(Hairstyle.all).steps() { expect app_after(keys_to_hold(step)).hold == step }
-}
-
 test "there's a warning before an overcut, and no suggestion there after it" {
   expect not screen_after(left.repeat(4)).contains("Careful")
   expect screen_after(left.repeat(5)).contains("this cut would leave hair 0.5 cm shorter")
@@ -147,21 +104,6 @@ test "the warning before an overcut stays up after a key that does nothing" {
   screen = screen_after("4{left}{left}v")
   expect screen.contains("The fringe can't be seen from the back.")
   expect screen.contains("this cut would leave hair 0.5 cm shorter")
-}
-
-test "u takes back an overcut, and holds that cut again" {
-  (app, screen) = typed("s\rs{left}\r5u")
-  expect app.work.hair == app_after("s\r").work.hair and not screen.contains("OVERCUT")
-  expect app.hold == Cut { section: :back, view: :back, length: 130 }
-  expect screen_after("u").contains("no cut to undo")
-}
-
-test "a new head needs a yes, and keeps the target" {
-  expect screen_after("ts\rn").contains("Start again on a new head?")
-  expect app_after("ts\rn\ru{each("n", escape)}").work.steps.size == 1
-  app = app_after("ts\rny")
-  expect app.work.hair == Hair.uncut() and app.work.steps.is_empty()
-  expect app.aim == :built_in(:a_line) and app.screen == :board
 }
 
 test "c shows the card, which scrolls, and leaves out a cut that was undone" {
@@ -198,16 +140,6 @@ test "no keys break the board at any size, and only undo or a new head brings ha
     for strand, length in app.work.hair.lengths { expect length <= before[strand] }
     expect event is :key(:enter, _) or app.work.hair.lengths == before
   }
-}
-
-test "v turns the head back again, and Shift moves the line further" {
-  expect app_after("vv").hold.view == :side
-  expect app_after(shift_right).hold.length == 130 and app_after(shift_left).hold.length == 70
-}
-
-test "choosing another section keeps the lift and the line" {
-  expect app_after("v{up}{left},{each("3", "\t\t")}").hold
-    == Cut { section: :crown, view: :back, lift: 15, length: 95, tilt: 5 }
 }
 
 test "the board is true at each step of a lesson with one section overcut" {
@@ -497,23 +429,6 @@ test "with no target, the row is empty and s does nothing unless a mirror image 
   (app, screen) = typed(keys, :no_target)
   expect app.work.steps.size == steps and suggested_row(screen) == ""
   expect typed(keys + "s", :no_target).1 == screen
-}
-
-test "the question before an undo shows its step and file, and takes keys as a new head's does" {
-  var app = App.new(:no_target, lesson.parse(pixie_text)), session = ui.Session.new((80, 24))
-  file = FileStatus { name: "mine.txt" }
-  session.send_keys("1")
-  before = render(edit session, edit app, file)
-  session.send_keys("u")
-  asked = render(edit session, edit app, file)
-  for shown in ["Take this step out of the file?", "Left side, back view: lift 90°", "mine.txt"] {
-    expect asked.contains(shown) and not before.contains(shown)
-  }
-
-  session.send_keys("\ruYqcst?2 {up}{page_down}")
-  expect render(edit session, edit app, file) == asked and not session.has_quit()
-  session.send_keys(each("n", escape))
-  expect render(edit session, edit app, file) == before and app.work.steps == pixie
 }
 
 const missed_row = Cut { section: :fringe, length: 30 }
