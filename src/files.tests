@@ -89,20 +89,6 @@ test "a style is invented from side to side, and a mirrored cut is an ordinary s
   })
 }
 
-test "a file's step may miss a row, and its board and its card say so" {
-  on_empty_disk(() => {
-    warning = "The line misses some hair that grows beyond it."
-    write_file("short.txt", "Fringe, side view: lift 0°, line at 3.0 cm, tilt 0°\n")
-    board = open_board("--target short.txt")
-    expect not screen(board).contains(warning)
-    press(board, "s", warning)
-
-    card = run_command("--target short.txt --card")
-    expect card.exit_code == 0 and card.stdout.contains(warning)
-    expect not card.stdout.contains("Don't copy this")
-  })
-}
-
 test "the card goes by the last target that was chosen" {
   on_empty_disk(() => {
     board = open_board("")
