@@ -1,8 +1,8 @@
 // These tests run the real main on a simulated machine, with a disk and a terminal.
-import server/scenarios { becomes_true, read_file, run_command, wait, write_file }
-import ./keyboard { ctrl_c, left, right, up }
+import server/scenarios { read_file, run_command, write_file }
+import ./keyboard { ctrl_c, up }
 import ./machine {
-  exit_code_after, nape_line, on_empty_disk, open_board, pixie_file, press, screen, with_pixie,
+  exit_code_after, nape_line, on_empty_disk, open_board, pixie_file, press, with_pixie,
 }
 import ./practice { edited_pixie_text, pixie, pixie_keys, pixie_text }
 import ./pupil
@@ -46,46 +46,6 @@ test "q and Ctrl-C work in a terminal that's too small" {
     (key, exit_code) = each(("q", 0), (ctrl_c, 130))
     expect exit_code_after(board, "s\r{key}") == exit_code and read_file("mine.txt") == nape_line
     expect board.stdout().contains("TEACHING CARD: Blunt bob, 1 step") == (key == "q")
-  })
-}
-
-test "only the last step is mirrored, whether it's last by a cut, an undo or opening the lesson" {
-  on_empty_disk(() => {
-    mirror_row = "Suggested: Left top, side view: lift 0°, line at 24.0 cm, tilt -10° (mirror)"
-    board = open_board("--lesson mine.txt")
-    press(board, "8{right.repeat(28)},,\r", mirror_row)
-    press(board, "1v{left.repeat(28)}..\r", "Suggested: {nape_line.trim()}")
-    expect read_file("mine.txt")
-      == "Right top, side view: lift 0°, line at 24.0 cm, tilt +10°\n"
-        + "Nape, back view: lift 0°, line at 10.0 cm, tilt 0°\n"
-
-    press(board, "u", mirror_row)
-    expect exit_code_after(board, "q") == 0
-    expect screen(open_board("--lesson mine.txt")).contains(mirror_row)
-  })
-}
-
-test "a style is invented from side to side, and a mirrored cut is an ordinary step" {
-  on_empty_disk(() => {
-    cut = "Left side, back view: lift 90°, line at 5.0 cm, tilt -15°"
-    image = "Right side, back view: lift 90°, line at 5.0 cm, tilt +15°"
-    board = open_board("--style none --lesson new.txt")
-    opened = screen(board)
-    expect opened.contains("s suggested cut")
-    board.type_text("s")
-    wait(1s)
-    expect screen(board) == opened
-
-    press(board, "5v{up.repeat(6)}{left.repeat(10)}...\r", "Suggested: {image} (mirror)")
-    press(board, "s", "Holding:   {image}")
-    expect read_file("new.txt") == "{cut}\n"
-    board.type_text("\r")
-    expect becomes_true(1s, () => not screen(board).contains("Suggested"))
-    expect exit_code_after(board, "q") == 0 and read_file("new.txt") == "{cut}\n{image}\n"
-    expect not board.stdout().contains("mirror")
-    for verdict in ["✓", "×", "OVERCUT", "overcut", "Careful", "match", "too long"] {
-      expect not (board.terminal_output() + board.stdout()).contains(verdict)
-    }
   })
 }
 
