@@ -1,13 +1,21 @@
-// A Session runs the view with no terminal.
+// The board as a whole, the card, the help, and a terminal that's too small.
 import extra/term_ui as ui
-import ./app { App }
-import ./drawing { Glyph, glyphs }
-import ./hairstyle { Hairstyle }
-import ./keyboard { escape, left, page_down, up }
-import ./lesson_file { FileStatus }
-import ./sketch { Ink }
-import ./true_board { expect_true_boards }
-import ./typing { Moves, app_after, draw, render, screen_after }
+import server/scenarios { read_file }
+import ../app { App }
+import ../drawing { Glyph, glyphs }
+import ../hairstyle { Hairstyle }
+import ../keyboard { ctrl_c, escape, left, page_down, up }
+import ../lesson_file { FileStatus }
+import ../machine { exit_code_after, nape_line, on_empty_disk, open_board, press }
+import ../sketch { Ink }
+import ../true_board { expect_true_boards }
+import ../typing { Moves, app_after, draw, render, screen_after }
+
+const unsaved = FileStatus { name: "mine.txt", save_failure: "the disk is full" }
+
+type Choices = List<u8> where it.size <= 40
+
+// The board
 
 test "the board opens with the nape hanging, and all of it fits" {
   screen = screen_after("")
@@ -18,17 +26,20 @@ test "the board opens with the nape hanging, and all of it fits" {
   expect not screen.contains("…")
 }
 
-test "c shows the card, which scrolls, and leaves out a cut that was undone" {
-  keys = "s\rs\rs\ruc"
-  screen = screen_after(keys)
-  expect screen.contains("TEACHING CARD: Blunt bob, 2 steps") and screen.contains("STEP 2: Back")
-  expect screen_after(keys + page_down.repeat(3)).contains("Nape        matches")
-  expect screen_after(keys + each("c", escape)).contains("Holding:")
+test "the board is true at each step of a lesson with one section overcut" {
+  (style, mistake) = (each(Hairstyle.bob, Hairstyle.crop), each(0..8))
+  var moves: List<Text> = [""]
+  for at in 0..8 {
+    moves.extend(if at == mistake { ["s{left}", "\r"] } else { ["s", "\r"] })
+  }
+
+  expect_true_boards(:built_in(style), (80, 24), moves + ["s", "u", "t"])
 }
 
-test "keys on the card don't reach the hair" { expect app_after("sc\r").work.steps.is_empty() }
-
-type Choices = List<u8> where it.size <= 40
+test "the board is true after any keys" (style: Hairstyle, is_large: Bool, moves: Moves) {
+  size = if is_large { (131, 41) } else { (80, 24) }
+  expect_true_boards(:built_in(style), size, moves.map(move => move.keys))
+}
 
 test "no keys break the board at any size, and only undo or a new head brings hair back" (
   choices: Choices,
@@ -54,22 +65,17 @@ test "no keys break the board at any size, and only undo or a new head brings ha
   }
 }
 
-test "the board is true at each step of a lesson with one section overcut" {
-  (style, mistake) = (each(Hairstyle.bob, Hairstyle.crop), each(0..8))
-  var moves: List<Text> = [""]
-  for at in 0..8 {
-    moves.extend(if at == mistake { ["s{left}", "\r"] } else { ["s", "\r"] })
-  }
+// The card and the help
 
-  expect_true_boards(:built_in(style), (80, 24), moves + ["s", "u", "t"])
+test "c shows the card, which scrolls, and leaves out a cut that was undone" {
+  keys = "s\rs\rs\ruc"
+  screen = screen_after(keys)
+  expect screen.contains("TEACHING CARD: Blunt bob, 2 steps") and screen.contains("STEP 2: Back")
+  expect screen_after(keys + page_down.repeat(3)).contains("Nape        matches")
+  expect screen_after(keys + each("c", escape)).contains("Holding:")
 }
 
-test "the board is true after any keys" (style: Hairstyle, is_large: Bool, moves: Moves) {
-  size = if is_large { (131, 41) } else { (80, 24) }
-  expect_true_boards(:built_in(style), size, moves.map(move => move.keys))
-}
-
-const unsaved = FileStatus { name: "mine.txt", save_failure: "the disk is full" }
+test "keys on the card don't reach the hair" { expect app_after("sc\r").work.steps.is_empty() }
 
 test "? is listed, and shows every color and mark, even beside a failed save" {
   expect screen_after("").contains("? help")
@@ -95,6 +101,8 @@ test "the next key only closes the help" {
   expect app_after("?x\r").work.steps.size == 1
 }
 
+// A small terminal
+
 test "a small terminal shows only a request, ignores keys, and comes back as it was" {
   var app = App.new(:built_in(:bob)), session = ui.Session.new((80, 24))
   session.send_keys(each("", "\r\r", "\rn", "?", "s\rs\rc{page_down}"))
@@ -113,4 +121,16 @@ test "a terminal that starts small ignores all but q" {
   screen = render(edit session, edit app)
   expect session.has_quit() and app.work.steps.is_empty()
   expect screen.words().list().join(" ") == "Make the terminal at least 80 by 24."
+}
+
+test "q and Ctrl-C work in a terminal that's too small" with scenarios {
+  on_empty_disk(() => {
+    board = open_board("--lesson mine.txt")
+    press(board, "s\r", "Nape ✓")
+    board.resize(79, 24)
+    press(board, "", "Make the terminal at least 80 by 24.")
+    (key, exit_code) = each(("q", 0), (ctrl_c, 130))
+    expect exit_code_after(board, "s\r{key}") == exit_code and read_file("mine.txt") == nape_line
+    expect board.stdout().contains("TEACHING CARD: Blunt bob, 1 step") == (key == "q")
+  })
 }
