@@ -70,10 +70,9 @@ pub fn App.next_style(edit self) {
 }
 
 // The lift and the line stay as they are, since neighboring sections are often cut alike.
-pub fn App.choose(edit self, section: Section) { @hold = in_sight(Cut { ..@hold, section }) }
-
-fn in_sight(cut: Cut) -> Cut {
-  if cut.section is :fringe { Cut { ..cut, view: :side } } else { cut }
+pub fn App.choose(edit self, section: Section) {
+  view = if @hold.view.can_hold(section) { @hold.view } else { @hold.view.other() }
+  @hold = Cut { ..@hold, section, view }
 }
 
 // This only sets the cut up. The trainee looks at it, and makes it herself.
@@ -81,7 +80,7 @@ pub fn App.hold_suggestion(edit self) {
   // Turning the head would make it a different cut, which might overcut.
   claim @hold == (suggestion.next(@work, @target)?.step else old @hold)
 
-  if @suggestion() is some(suggested) { @hold = in_sight(suggested.step) }
+  if @suggestion() is some(suggested) { @hold = suggested.step }
 }
 
 pub fn App.choose_next(edit self, steps: Int) {
@@ -89,11 +88,12 @@ pub fn App.choose_next(edit self, steps: Int) {
 }
 
 pub fn App.turn_head(edit self) {
-  if @hold.section is :fringe {
-    return @notice.add("The fringe can't be seen from the back.")
+  turned = @hold.view.other()
+  if turned.can_hold(@hold.section) {
+    @hold.view = turned
+  } else {
+    @notice.add("The fringe can't be seen from the back.")
   }
-
-  @hold.view = @hold.view.other()
 }
 
 // These three stop at the ends of their ranges.
@@ -142,7 +142,7 @@ pub fn App.undo(edit self) {
   if @work.steps.size == @protected_steps.size and @work.steps.last() is some(last) {
     @screen = :confirming_undo(last)
   } else if @work.undo() is some(step) {
-    @hold = in_sight(step)
+    @hold = step
   } else {
     @notice = "There's no cut to undo."
   }

@@ -49,6 +49,9 @@ pub fn View.other(self) -> View {
   }
 }
 
+// The head hides the fringe in the back view.
+pub fn View.can_hold(self, section: Section) -> Bool { not (self is :back and section is :fringe) }
+
 pub fn Camera.project(self, point: Point) -> Spot {
   match self {
     :left => vec2(-point.x, point.z)
@@ -68,7 +71,8 @@ pub fn Camera.sees(self, point: Point) -> Bool {
   depth > -1e-6
 }
 
-// Whether the keys can set this cut up. The head hides the fringe in the back view.
+// Whether the keys can set this cut up. Claims check the code against this, so it repeats the steps
+// and `View.can_hold` on purpose.
 pub spec fn Cut.can_be_held(self) -> Bool {
   @lift % 15 == 0
     and @length % 5 == 0

@@ -73,7 +73,7 @@ fn parse_step(line: Str) -> Cut {
     tilt: parse_tilt(tilt) else fail why_not_a_tilt(tilt),
   }
 
-  if step.section is :fringe and step.view is :back { fail Problem.hidden_fringe }
+  if not step.view.can_hold(step.section) { fail Problem.hidden_fringe }
   step
 }
 
