@@ -1,9 +1,9 @@
 // The state of the board, and what the trainee can do to it. This knows nothing about the screen.
 import ./aim { Aim }
 import ./card
-import ./cut { Cut, Refusal, length_step, lift_step, max_length, max_tilt, tilt_step }
+import ./cut { Cut, length_step, lift_step, max_length, max_tilt, tilt_step }
 import ./hair { Hair }
-import ./haircut { Haircut }
+import ./haircut { Haircut, NotCut }
 import ./head { Section }
 import ./lesson { Lesson }
 import ./suggestion { Suggestion }
@@ -121,13 +121,13 @@ pub fn App.snip(edit self) {
 
   claim @hold == old @hold
 
-  if not @work.add(@hold) { @notice = why_nothing_was_cut(@hold.refusal()) }
+  @work.add(@hold) catch reason { @notice = notice_for(reason) }
 }
 
-table why_nothing_was_cut(refusal: Refusal?) -> Str {
-  some(:unseen_lift) => "Not cut: turn the head to see the lift."
-  some(:too_steep)   => "Not cut: the line is too steep."
-  none               => "The scissors missed: no hair crosses the line."
+table notice_for(reason: NotCut) -> Str {
+  :refused(:unseen_lift) => "Not cut: turn the head to see the lift."
+  :refused(:too_steep)   => "Not cut: the line is too steep."
+  :nothing_came_off      => "The scissors missed: no hair crosses the line."
 }
 
 // The cut that's taken back is held again, so that it can be corrected.

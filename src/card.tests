@@ -127,7 +127,9 @@ type FewTries = List<Cut> where it.size <= 6
 
 test "following a card's words on a new head gives the same haircut" (cuts: FewTries) {
   var work = Haircut.new([])
-  for cut in cuts { _ = work.add(cut) }
+  for cut in cuts {
+    work.add(cut) catch _ {}
+  }
 
   told = pupil.cuts_on(lines("Bob", work, bob).join("\n"))
   var hair = Hair.uncut()

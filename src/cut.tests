@@ -161,7 +161,8 @@ fn expect_right_refusal(cut: Cut) {
 
 fn is_step(cut: Cut) -> Bool {
   var work = Haircut.new([])
-  work.add(cut)
+  work.add(cut) catch _ { return false }
+  true
 }
 
 // The line cuts at every depth. So its angle to the hair itself comes from the part of a whole

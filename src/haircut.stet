@@ -1,5 +1,5 @@
 // A head of hair, and the cuts that made it. A trainee's work and a trainer's style are each one.
-import ./cut { Cut, max_length }
+import ./cut { Cut, Refusal, max_length }
 import ./hair { Hair, uncut_lengths }
 import ./head { roots }
 
@@ -51,18 +51,24 @@ pub fn Haircut.new(steps: [Cut]) -> Haircut {
   Haircut { steps, hair }
 }
 
-// A cut that's refused or takes nothing off isn't a step, and returns false.
-pub fn Haircut.add(edit self, cut: Cut) -> Bool {
+// Why a cut didn't become a step.
+pub type NotCut = refused(Refusal) | nothing_came_off
+
+// Makes the cut, and adds it to the steps.
+pub fn Haircut.add(edit self, cut: Cut) {
   claim @hair == (old @hair).after(cut)
-  claim result == (@hair != old @hair)
-  claim @steps == if result { old @steps + [cut] } else { old @steps }
+  claim succeeds == (@hair != old @hair)
+  claim @steps == if succeeds { old @steps + [cut] } else { old @steps }
   claim if (old self).could_be_made_by_keys() and cut.can_be_held() { @could_be_made_by_keys() }
 
   shorter = @hair.after(cut)
-  if shorter == @hair { return false }
+  if shorter == @hair {
+    if cut.refusal() is some(reason) { fail NotCut.refused(reason) }
+    fail NotCut.nothing_came_off
+  }
+
   @steps.push(cut)
   @hair = shorter
-  true
 }
 
 // Forgets the last step, and returns it.

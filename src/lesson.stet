@@ -1,7 +1,7 @@
 // A haircut as the text of a file: one step on each line, worded as on the board.
-import ./cut { Cut, Length, Refusal, Tilt, View, length_step, lift_step, tilt_step }
+import ./cut { Cut, Length, Tilt, View, length_step, lift_step, tilt_step }
 import ./drape { Lift }
-import ./haircut { Haircut }
+import ./haircut { Haircut, NotCut }
 import ./head { Section }
 import ./words
 
@@ -40,18 +40,18 @@ pub fn parse(contents: [u8]) -> Lesson {
   for at, line in contents.utf8_lossy().lines() {
     if line.is_blank() { continue }
     step = parse_step(line.trim()) catch problem { fail BadLine { number: at + 1, problem } }
-    if not haircut.add(step) {
-      fail BadLine { number: at + 1, problem: why_nothing_was_cut(step.refusal()) }
+    haircut.add(step) catch reason {
+      fail BadLine { number: at + 1, problem: problem_for(reason) }
     }
   }
 
   Lesson { haircut }
 }
 
-table why_nothing_was_cut(refusal: Refusal?) -> Problem {
-  some(:unseen_lift) => :unseen_lift
-  some(:too_steep)   => :too_steep
-  none               => :no_hair_cut
+table problem_for(reason: NotCut) -> Problem {
+  :refused(:unseen_lift) => :unseen_lift
+  :refused(:too_steep)   => :too_steep
+  :nothing_came_off      => :no_hair_cut
 }
 
 fn parse_step(line: Str) -> Cut {
