@@ -11,7 +11,10 @@ import ./target { Target, Verdict }
 
 const first_hold = Cut { section: :nape, length: 100 }
 
-pub type Screen = board | confirming_undo(Cut) | confirming_new_head | card(List<Text>) | help
+// What the board asks before it gives up steps.
+pub type Question = undo(Cut) | new_head
+
+pub type Screen = board | asking(Question) | card(List<Text>) | help
 
 pub type App {
   pub readonly aim: Aim,
@@ -134,13 +137,13 @@ table notice_for(reason: NotCut) -> Str {
 pub fn App.undo(edit self) {
   // It asks about a protected step, and never about one that she has made since.
   claim if (old @work.steps).last() is some(last) and old @work.steps == @protected_steps {
-    @screen == :confirming_undo(last) and @work.steps == old @work.steps
+    @screen == :asking(:undo(last)) and @work.steps == old @work.steps
   } else {
     @screen == old @screen and @work.steps == (old @work.steps)[..max(old @work.steps.size - 1, 0)]
   }
 
   if @work.steps.size == @protected_steps.size and @work.steps.last() is some(last) {
-    @screen = :confirming_undo(last)
+    @screen = :asking(:undo(last))
   } else if @work.undo() is some(step) {
     @hold = step
   } else {

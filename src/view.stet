@@ -1,7 +1,7 @@
 // What the screen shows, and what each key does.
 import extra/term_ui as ui
 import extra/tui { Run, Style }
-import ./app { App }
+import ./app { App, Question }
 import ./cut { Cut, Refusal }
 import ./diagram
 import ./hair { misses_hair }
@@ -74,13 +74,9 @@ fn too_small(app: App) {
 fn current_screen(edit app: App, file: FileStatus?) {
   match app.screen {
     :board => board(edit app)
-    :confirming_undo(step) => {
+    :asking(question) => {
       board(edit app)
-      undo_dialog(edit app, step, file)
-    }
-    :confirming_new_head => {
-      board(edit app)
-      new_head_dialog(edit app, file)
+      ask(edit app, question, file)
     }
     :card(lines) => if card_screen(lines) { app.screen = :board }
     :help => help_screen(edit app)
@@ -146,26 +142,43 @@ fn board(edit app: App) {
   handle_keys(edit app)
 }
 
-fn undo_dialog(edit app: App, step: Cut, file: FileStatus?) {
-  ui.dialog("undo", "Take this step out of the file?", () => {
-    ui.text(words.summary(step))
-    if file?.name is some(name) { ui.text("The file will be changed: {name}") }
-    if ui.is_pressed(:char('y'), help: "take it out") { app.confirm_undo() }
-    if ui.is_pressed(:escape, help: "keep it") or ui.is_pressed(:char('n')) { app.screen = :board }
+// A question's words. `yes` and `no` are shown beside their keys.
+data Wording { title: Text, detail: Text, file_will_be: Text, yes: Text, no: Text }
 
-    ui.key_help()
-  })
+fn wording_of(question: Question) -> Wording {
+  match question {
+    :undo(step) => Wording {
+      title: "Take this step out of the file?",
+      detail: words.summary(step),
+      file_will_be: "changed",
+      yes: "take it out",
+      no: "keep it",
+    }
+    :new_head => Wording {
+      title: "Start again on a new head?",
+      detail: "Your cuts so far will be lost.",
+      file_will_be: "emptied",
+      yes: "start again",
+      no: "keep them",
+    }
+  }
 }
 
-fn new_head_dialog(edit app: App, file: FileStatus?) {
-  ui.dialog("new", "Start again on a new head?", () => {
-    ui.label("Your cuts so far will be lost.")
-    if file?.name is some(name) { ui.text("The file will be emptied: {name}") }
-    if ui.is_pressed(:char('y'), help: "start again") { app.start_over() }
-    if ui.is_pressed(:escape, help: "keep them") or ui.is_pressed(:char('n')) {
-      app.screen = :board
+fn ask(edit app: App, question: Question, file: FileStatus?) {
+  wording = wording_of(question)
+
+  // It's named by its title, so that one question doesn't open where the other was scrolled to.
+  ui.dialog(wording.title, wording.title, () => {
+    ui.text(wording.detail)
+    if file?.name is some(name) { ui.text("The file will be {wording.file_will_be}: {name}") }
+    if ui.is_pressed(:char('y'), help: wording.yes) {
+      match question {
+        :undo(_) => app.confirm_undo()
+        :new_head => app.start_over()
+      }
     }
 
+    if ui.is_pressed(:escape, help: wording.no) or ui.is_pressed(:char('n')) { app.screen = :board }
     ui.key_help()
   })
 }
@@ -286,7 +299,7 @@ fn handle_keys(edit app: App) {
   if ui.is_pressed(:enter) { app.snip() }
   if ui.is_pressed(:char('s')) { app.hold_suggestion() }
   if ui.is_pressed(:char('u')) { app.undo() }
-  if ui.is_pressed(:char('n')) { app.screen = :confirming_new_head }
+  if ui.is_pressed(:char('n')) { app.screen = :asking(:new_head) }
   if ui.is_pressed(:char('c')) { app.screen = :card(app.card()) }
   if ui.is_pressed(:char('?')) { app.screen = :help }
   if ui.is_pressed(:char('t')) { app.next_style() }
