@@ -78,7 +78,7 @@ fn current_screen(edit app: App, file: FileStatus?) {
       board(edit app)
       ask(edit app, question, file)
     }
-    :card(lines) => if card_screen(lines) { app.screen = :board }
+    :card(_) => card_screen(edit app)
     :help => help_screen(edit app)
   }
 
@@ -91,12 +91,12 @@ fn card_list(lines: [Text]) {
   ui.scroll_list("card", lines.size, row => ui.label(lines[row]))
 }
 
-// Returns true when the trainee goes back to the board.
-fn card_screen(lines: [Text]) -> Bool {
-  card_list(lines)
+// If the lines were a parameter beside `app`, a long card would be copied at every pass.
+fn card_screen(edit app: App) {
+  if app.screen is :card(lines) { card_list(lines) }
   key_line(card_keys)
   if ui.is_pressed(:char('q')) { ui.quit() }
-  ui.is_pressed(:char('c')) or ui.is_pressed(:escape)
+  if ui.is_pressed(:char('c')) or ui.is_pressed(:escape) { app.screen = :board }
 }
 
 fn help_screen(edit app: App) {
