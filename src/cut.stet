@@ -31,7 +31,7 @@ pub data Cut {
   section: Section,
   view: View = :side,
   lift: Lift = 0,
-  // How far along the section's guide strand the line crosses it.
+  // How far along the section's measured strand the line crosses it.
   length: Length,
   tilt: Tilt = 0,
 }
@@ -117,18 +117,19 @@ pub fn Cut.line(self) -> Line? {
   seen_pull = @camera().project(drape.pull(@section, @lift))
   angle = F64(90 + @tilt).to_radians()
   Line {
-    through: @camera().project(@path(@section.guide()).at(F64(@length))),
+    through: @camera().project(@path(@section.measured_from()).at(F64(@length))),
     direction: (seen_pull / seen_pull.length()).rotate(vec2(angle.cos(), angle.sin())),
   }
 }
 
 fn Line.is_on_left(self, spot: Spot) -> Bool { @direction.cross(spot - @through) > 0.0 }
 
-// Whether a strand's root is across the line from the guide's.
+// Whether a strand's root is across the line from the measured strand's.
 pub fn Cut.grows_beyond_line(self, root: Root) -> Bool {
   line = @line() else return false
   camera = @camera()
-  line.is_on_left(camera.project(root.at)) != line.is_on_left(camera.project(@section.guide()))
+  line.is_on_left(camera.project(root.at))
+    != line.is_on_left(camera.project(@section.measured_from()))
 }
 
 // Whether a held strand is on the other side of the line from its root, half a millimeter past this
@@ -165,16 +166,17 @@ pub fn Cut.crossing(self, root: Root) -> Length? {
   none
 }
 
-// A steep line can meet the guide early, where it's lying on the scalp, or only graze it there.
+// A steep line can meet the measured strand early, where it's lying on the scalp, or only graze it
+// there.
 pub fn Cut.refusal(self) -> Refusal? {
   // Lifted hair is cut only in the view that shows the lift, and that reason comes first.
   claim (result == :unseen_lift)
     == (0 < @lift < 180 and (@view is :side) != (@section is :nape | :back | :crown | :fringe))
 
-  // A cut is allowed just when it would end its guide at the stated length.
-  claim (result is none) == (@crossing(@section.guide_root()) == @length)
+  // A cut is allowed just when it would end the measured strand at the stated length.
+  claim (result is none) == (@crossing(@section.measured_root()) == @length)
 
   if not @shows_lift() { return :unseen_lift }
-  if @crossing(@section.guide_root()) != @length { return :too_steep }
+  if @crossing(@section.measured_root()) != @length { return :too_steep }
   none
 }

@@ -11,7 +11,7 @@ fn cut_end(cut: Cut, root: Root) -> Point {
   cut.path(root.at).at(F64(cut.crossing(root) else panic("the line misses this strand")))
 }
 
-test "the line crosses the guide strand at the length that was asked for" {
+test "the line crosses the measured strand at the length that was asked for" {
   section = each(Section.all)
   cut = Cut {
     section,
@@ -21,18 +21,18 @@ test "the line crosses the guide strand at the length that was asked for" {
     tilt: each(-30, 0),
   }
 
-  expect cut.crossing(Root { section, at: section.guide() })
+  expect cut.crossing(Root { section, at: section.measured_from() })
     == if blade(cut) is none { none } else { 140 }
 }
 
 test "a square line on hanging hair leaves a level hem" {
-  // The guide lies on the skull for 88 mm, and then drops.
+  // The measured strand lies on the skull for 88 mm, and then drops.
   cut = Cut { section: :crown, view: each(View.all), length: 208 }
   for root in held_roots(cut) { expect cut_end(cut, root).z.is_near(-120.0, 0.6) }
 }
 
 test "a square line on hair that's held level is upright" {
-  // The guide's root is 89.1 mm behind the middle of the skull.
+  // The measured strand's root is 89.1 mm behind the middle of the skull.
   cut = Cut { section: :back, lift: 90, length: 60 }
   for root in held_roots(cut) { expect cut_end(cut, root).x.is_near(-149.1, 0.6) }
 }
@@ -45,10 +45,10 @@ test "a counterclockwise tilt raises the right end of a level line" {
     (Section.right_side, View.side, vec3(1.0, 0.0, 0.0)),
   )
   cut = Cut { section, view, length: 150, tilt: 45 }
-  guide_height = cut.path(section.guide()).at(150.0).z
+  measured_height = cut.path(section.measured_from()).at(150.0).z
   for root in held_roots(cut) {
     end = cut_end(cut, root)
-    expect end.z.is_near(guide_height + end.dot(rightward), 0.6)
+    expect end.z.is_near(measured_height + end.dot(rightward), 0.6)
   }
 }
 
@@ -122,7 +122,7 @@ test "the shortest and the longest hair are cut at the line too" {
 
 test "the line is found as far out as it can be placed" {
   cut = Cut { section: :crown, length: each(281, 320) }
-  expect cut.crossing(Root { section: :crown, at: Section.crown.guide() }) == cut.length
+  expect cut.crossing(Root { section: :crown, at: Section.crown.measured_from() }) == cut.length
 }
 
 test "the line is in the right place for every hold that the keys can reach" {
@@ -169,7 +169,7 @@ fn is_step(cut: Cut) -> Bool {
 // millimeter of hair that's across the line in the drawing, and the part that's along it.
 fn expect_stated_angle(cut: Cut) {
   line = cut.line() else panic("a step has a line")
-  path = cut.path(cut.section.guide())
+  path = cut.path(cut.section.measured_from())
   millimeter = cut.camera().project(path.at(321.0) - path.at(320.0))
   tilt = F64(cut.tilt).to_radians()
   expect millimeter.cross(line.direction).is_near(tilt.cos(), 1e-9)

@@ -52,8 +52,8 @@ pub fn held(hair: Hair, target: Target?, cut: Cut, columns: Size, rows: Size) ->
   }
 
   for section in Section.all {
-    if section != cut.section and camera.sees(section.guide()) {
-      picture.mark(camera.project(section.guide()), section.digit(), :head)
+    if section != cut.section and camera.sees(section.measured_from()) {
+      picture.mark(camera.project(section.measured_from()), section.digit(), :head)
     }
   }
 

@@ -239,8 +239,8 @@ fn guidance_features(hair: Hair, target: Target, cut: Cut) -> List<Feature> {
   camera = cut.camera()
   var features = parting_features(camera), goals = List<Feature>()
   for section in Section.all {
-    if section != cut.section and camera.sees(section.guide()) {
-      features.push(:symbol(:head, section.digit(), camera.project(section.guide())))
+    if section != cut.section and camera.sees(section.measured_from()) {
+      features.push(:symbol(:head, section.digit(), camera.project(section.measured_from())))
     }
   }
 

@@ -12,7 +12,7 @@ test "hair from the top of the head follows the skull, and then drops" {
 }
 
 test "hair under the curve of the skull drops straight from its root" {
-  root = Section.nape.guide()
+  root = Section.nape.measured_from()
   expect is_near(Path.hanging(root).at(50.0), root - vec3(0.0, 0.0, 50.0))
 }
 

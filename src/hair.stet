@@ -37,9 +37,10 @@ pub fn Hair.after(self, cut: Cut) -> Hair {
     }
   }
 
-  // A cut that takes anything off leaves its guide at the stated length, unless that was shorter.
+  // A cut that takes anything off leaves the measured strand at the stated length, unless that was
+  // shorter.
   claim every strand, root in roots {
-    if result != self and identical(root, cut.section.guide_root()) {
+    if result != self and identical(root, cut.section.measured_root()) {
       result.lengths[strand] == min(@lengths[strand], cut.length)
     }
   }

@@ -11,8 +11,8 @@ pub const skull_radius = 90.0
 // A place on the scalp has two angles, in degrees. Its `bearing` goes around the head, from 0 at
 // the face to 90 at the left ear and -90 at the right. Its `descent` goes down from 0 at the top.
 //
-// A section is lifted toward its bearing. The strand at its bearing and descent is its guide, which
-// is the one that a cut is measured along.
+// A section is lifted toward its bearing. The strand at its bearing and descent is its measured
+// strand, which is the one that a cut's length is measured along.
 pub table Section | title: Str   | bearing: Int | descent: Int {
   nape            | "Nape"       | 180          | 118
   back            | "Back"       | 180          | 82
@@ -35,9 +35,10 @@ pub const partings: List<(Point, Point)> = part_sections()
 // What the section is called in a diagram, counting from 1.
 pub fn Section.digit(self) -> Char { Char(u8(Int('1') + Int(self))) }
 
-pub fn Section.guide(self) -> Point { on_scalp(@bearing, @descent) }
+// Where the measured strand grows.
+pub fn Section.measured_from(self) -> Point { on_scalp(@bearing, @descent) }
 
-pub fn Section.guide_root(self) -> Root { Root { section: self, at: @guide() } }
+pub fn Section.measured_root(self) -> Root { Root { section: self, at: @measured_from() } }
 
 // The level direction that points away from the head at this section.
 pub fn Section.outward(self) -> Point { on_scalp(@bearing, 90) / skull_radius }

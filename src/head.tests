@@ -14,9 +14,9 @@ test "every root is on the skull" {
   expect roots.all(root => root.at.length().is_near(skull_radius, 1e-9))
 }
 
-test "a section's guide is one of its own strands" {
+test "a section's measured strand is one of its own strands" {
   section = each(Section.all)
-  expect roots.has(section.guide_root())
+  expect roots.has(section.measured_root())
 }
 
 test "the two sides of the head match" {

@@ -22,31 +22,31 @@ pub fn blade(cut: Cut) -> Blade? {
   pull = drape.pull(cut.section, cut.lift)
   angle = pull.z.atan2(pull.dot(rightward)) + F64(cut.tilt).to_radians()
   Blade {
-    through: Path.new(cut.section.guide(), pull).at(F64(cut.length)),
+    through: Path.new(cut.section.measured_from(), pull).at(F64(cut.length)),
     normal: rightward * angle.cos() + vec3(0.0, 0.0, angle.sin()),
   }
 }
 
 fn Blade.is_beyond(self, point: Point) -> Bool { @normal.dot(point - @through) >= 0.0 }
 
-// Whether a blade misses the stated length of the guide. A strand bends only one way, so it can't
-// cross a plane more than twice, and three points settle where it first does.
+// Whether a blade misses the stated length of the measured strand. A strand bends only one way, so
+// it can't cross a plane more than twice, and three points settle where it first does.
 pub fn is_too_steep(cut: Cut, plane: Blade) -> Bool {
-  path = Path.new(cut.section.guide(), drape.pull(cut.section, cut.lift))
+  path = Path.new(cut.section.measured_from(), drape.pull(cut.section, cut.lift))
   before = plane.is_beyond(path.at(max(F64(cut.length) - 0.5, 0.0)))
   after = plane.is_beyond(path.at(F64(cut.length) + 0.5))
-  before != plane.is_beyond(cut.section.guide()) or before == after
+  before != plane.is_beyond(cut.section.measured_from()) or before == after
 }
 
 // Whether a cut that's allowed leaves a strand of a new head whole, across the blade from the
-// guide's root.
+// measured strand's root.
 pub fn leaves_hair_beyond(cut: Cut) -> Bool {
   plane = blade(cut) else return false
   if is_too_steep(cut, plane) { return false }
-  guide_side = plane.is_beyond(cut.section.guide())
+  measured_side = plane.is_beyond(cut.section.measured_from())
   var beyond = List<Size>()
   for strand, root in roots {
-    if root.section == cut.section and plane.is_beyond(root.at) != guide_side {
+    if root.section == cut.section and plane.is_beyond(root.at) != measured_side {
       beyond.push(strand)
     }
   }

@@ -83,8 +83,9 @@ test "a line that would meet the measured strand too soon isn't cut" {
 
   // Half a centimeter further out, the line clears the top of the head.
   expect screen_after(steep_hold + right).contains("Careful")
-  guide = roots.find_where(root => root.at == Section.crown.guide()) else panic("no guide")
-  expect app_after(steep_hold + right + "\r").work.hair.lengths[guide] == 165
+  measured = roots.find_where(root => root.at == Section.crown.measured_from())
+    else panic("no measured strand")
+  expect app_after(steep_hold + right + "\r").work.hair.lengths[measured] == 165
 }
 
 test "a line that meets the measured strand early, or grazes it, is refused in either view" {
