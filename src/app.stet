@@ -1,4 +1,5 @@
-// The state of the board, and what the trainee can do to it. This knows nothing about the screen.
+// The state of the board, including which screen is showing, and what the trainee can do to it.
+// view.stet draws it, and says which key does what.
 import ./aim { Aim }
 import ./card
 import ./cut { Cut, length_step, lift_step, max_length, max_tilt, tilt_step }

@@ -52,7 +52,7 @@ test "a counterclockwise tilt raises the right end of a level line" {
   }
 }
 
-test "the scissors miss a strand that grows beyond the line" {
+test "a nape strand that grows below a level line hangs away from it, and is missed" {
   cut = Cut { section: :nape, length: 5 }
   for root in held_roots(cut) { expect (cut.crossing(root) is none) == (root.at.z < -50.0) }
 }

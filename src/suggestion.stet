@@ -41,11 +41,11 @@ pub fn next(work: Haircut, target: Target?) -> Suggestion? {
   claim if work.steps.last()?.mirror() is some(image) and is_wanted(image, work.hair, target) {
     result == Suggestion { step: image, is_mirror: true }
   } else {
-    result?.step == target?.suggest(work.hair) and result?.is_mirror != true
+    result?.step == target?.trainers_next_step(work.hair) and result?.is_mirror != true
   }
 
   if mirror_to_cut(work, target) is some(step) { return Suggestion { step, is_mirror: true } }
-  Suggestion { step: try target?.suggest(work.hair), is_mirror: false }
+  Suggestion { step: try target?.trainers_next_step(work.hair), is_mirror: false }
 }
 
 // The last step's mirror image, if it's worth making.

@@ -78,8 +78,9 @@ pub fn Target.judge(self, hair: Hair, section: Section) -> Verdict {
 }
 
 // The first of the trainer's steps that's still needed, and is in a section that isn't overcut.
-pub fn Target.suggest(self, hair: Hair) -> Cut? {
-  // No strand in the suggested section is shorter than the target.
+// `suggestion.next` may put a mirror image before it.
+pub fn Target.trainers_next_step(self, hair: Hair) -> Cut? {
+  // No strand in the step's section is shorter than the target.
   claim if result is some(cut) {
     every strand, root in roots {
       if root.section == cut.section { hair.lengths[strand] >= @goal.hair.lengths[strand] }
@@ -97,7 +98,7 @@ pub fn Target.suggest(self, hair: Hair) -> Cut? {
   // It's one of the trainer's own steps, and the board won't refuse it.
   claim if result is some(cut) { @goal.steps.has(cut) and cut.refusal() is none }
 
-  // There's a suggestion for as long as some section is merely too long.
+  // There's a next step for as long as some section is merely too long.
   claim if result is none {
     every section: Section { @judge(hair, section) is not :too_long(_) }
   }

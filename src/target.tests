@@ -43,24 +43,26 @@ test "a verdict gives the worst strand's error" (goal: AllowedCut, made: Cut) {
 test "an overcut section is passed over, though part of it is still too long" {
   back = Cut { section: :back, length: 135 }
   target = Target.new([level_nape, back])
-  expect target.suggest(Hair.uncut()) == level_nape
+  expect target.trainers_next_step(Hair.uncut()) == level_nape
 
   slanted = Hair.uncut().after(Cut { ..level_nape, view: :back, length: 100, tilt: 20 })
   expect slanted.after(level_nape) != slanted
-  expect target.suggest(slanted) == back
-  expect target.suggest(slanted.after(back)) is none
+  expect target.trainers_next_step(slanted) == back
+  expect target.trainers_next_step(slanted.after(back)) is none
 }
 
-test "on a new head, the suggestions come in the trainer's order" {
+test "from a new head, the trainer's steps come in her own order" {
   steps = each(Hairstyle.all).steps()
   for at, step in steps {
-    expect Target.new(steps).suggest(Haircut.new(steps[..at]).hair) == step
+    expect Target.new(steps).trainers_next_step(Haircut.new(steps[..at]).hair) == step
   }
 }
 
-test "a target with no steps needs nothing" { expect Target.new([]).suggest(Hair.uncut()) is none }
+test "a target with no steps needs nothing" {
+  expect Target.new([]).trainers_next_step(Hair.uncut()) is none
+}
 
-test "following the suggestions finishes every section that wasn't overcut" (
+test "following the trainer's steps finishes every section that wasn't overcut" (
   style: Hairstyle,
   cuts: FewCuts,
 ) {
@@ -68,10 +70,10 @@ test "following the suggestions finishes every section that wasn't overcut" (
   start = Haircut.new(cuts).hair
   var hair = start
   for _ in target.goal.steps {
-    if target.suggest(hair) is some(step) { hair = hair.after(step) }
+    if target.trainers_next_step(hair) is some(step) { hair = hair.after(step) }
   }
 
-  expect target.suggest(hair) is none
+  expect target.trainers_next_step(hair) is none
   for strand, root in roots {
     if target.judge(start, root.section) is :overcut(_) {
       expect hair.lengths[strand] == start.lengths[strand]

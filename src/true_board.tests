@@ -69,7 +69,7 @@ fn expect_words(frame: tui.Frame, app: App) {
   expect screen.contains("Suggested:") == not unfinished.is_empty()
   if expected_mirror(app) is some(image) {
     expect suggested_row(frame.text()) == "Suggested: {described(image)} (mirror)"
-  } else if app.target?.suggest(app.work.hair) is some(step) {
+  } else if app.target?.trainers_next_step(app.work.hair) is some(step) {
     expect suggested_row(frame.text()) == "Suggested: {described(step)}"
     expect unfinished.has(step.section)
   }

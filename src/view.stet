@@ -21,6 +21,9 @@ const long_slide = 6
 // Room for "+20.0 cm" and a gap.
 const verdict_width = 9
 
+// Room for the help's widest sample and a gap.
+const sample_width = 9
+
 const hold_keys: List<(Text, Text)> = [
   ("1-8", "section"),
   ("v", "view"),
@@ -119,7 +122,7 @@ fn explain(heading: Str, entries: [Entry]) {
   ui.column(() => {
     ui.label(heading, style: Style { bold: true })
     for entry in entries {
-      gap = " ".repeat(verdict_width - entry.sample.text.char_count())
+      gap = " ".repeat(sample_width - entry.sample.text.char_count())
       ui.styled_text([entry.sample, Run { text: gap + entry.meaning }], wraps: false)
     }
   })
