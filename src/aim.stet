@@ -25,13 +25,12 @@ pub fn Aim.steps(self) -> List<Cut>? {
 
 pub fn Aim.target(self) -> Target? { Target.new(try @steps()) }
 
-// Goes around the built-in styles. If `first` isn't one of them, it comes after the last.
-pub fn Aim.next(self, first: Aim) -> Aim {
-  match self {
-    :built_in(style) if style.next() is :bob and first is not :built_in(_) => first
-    :built_in(style) => :built_in(style.next())
-    :from_file(_, _) | :no_target => :built_in(:bob)
-  }
+// Goes around the built-in styles. If `opened_with` isn't one of them, it comes after the last.
+pub fn Aim.next(self, opened_with: Aim) -> Aim {
+  first_style = Aim.built_in(Hairstyle.all[0])
+  :built_in(style) = self else return first_style
+  if style.next() is some(following) { return :built_in(following) }
+  if opened_with is :built_in(_) { first_style } else { opened_with }
 }
 
 // A file's name, without its folder or its last extension.

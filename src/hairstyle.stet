@@ -10,7 +10,8 @@ pub table Hairstyle | title: Str {
   crop              | "Layered crop"
 }
 
-pub fn Hairstyle.next(self) -> Hairstyle { Hairstyle.all[(Int(self) + 1) % Hairstyle.all.size] }
+// The last has none.
+pub fn Hairstyle.next(self) -> Hairstyle? { Hairstyle.all.get(Int(self) + 1) }
 
 pub fn Hairstyle.steps(self) -> List<Cut> {
   claim every step in result { step.can_be_held() }
