@@ -1,10 +1,13 @@
 // The keys that hold a section, place the line and cut.
+import server/scenarios
 import ../cut { Cut }
 import ../hair { Hair }
 import ../hairstyle { Hairstyle }
 import ../keyboard {
   down, keys_to_hold, left, page_down, page_up, right, shift_left, shift_right, shift_tab, up,
 }
+import ../machine { exit_code_after, on_empty_disk, open_board, press }
+import ../pupil
 import ../typing { app_after, screen_after }
 
 test "the keys choose a section, lift it and place the line" {
@@ -55,4 +58,28 @@ test "a cut that misses says so until the next key" {
   expect not screen_after("\r").contains("missed")
   expect screen_after("\r\r").contains("The scissors missed")
   expect not screen_after("\r\r{up}").contains("missed")
+}
+
+test "README.md's first lesson runs as shown" with scenarios {
+  on_empty_disk(() => {
+    board = open_board("--style stacked")
+    holding = "Holding:   Back, side view: lift 45°, line at 6.5 cm, tilt 0°"
+    press(board, "2{up.repeat(3)}{left.repeat(7)}", holding)
+    press(board, "\r", "Back ✓")
+    expect exit_code_after(board, "q") == 0
+
+    card = board.stdout()
+    expect card.starts_with("TEACHING CARD: Stacked bob, 1 step\n")
+    expect pupil.cuts_on(card) == [Cut { section: :back, lift: 45, length: 65 }]
+    expect card.lines().last_items(8) == [
+      "Nape        too long by 11.3 cm",
+      "Back        matches",
+      "Crown       too long by 12.8 cm",
+      "Fringe      too long by 4.8 cm",
+      "Left side   too long by 8.1 cm",
+      "Left top    too long by 8.3 cm",
+      "Right side  too long by 8.1 cm",
+      "Right top   too long by 8.3 cm",
+    ]
+  })
 }
