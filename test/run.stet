@@ -1,6 +1,6 @@
 // Types into the built program, PROGRAM, on a terminal of its own, and checks what it draws.
 //
-// It cuts one whole style and quits. src/view.tests has the details of each screen.
+// It cuts one whole style and quits. src/board_tests/ has the details of each screen.
 import exec
 import net
 import settings
